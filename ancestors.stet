@@ -1,0 +1,1 @@
+// Breeds a fictional population whose true ancestry is known.
