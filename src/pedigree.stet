@@ -1,0 +1,114 @@
+// Who descends from whom. A person's id is their index in the list of people.
+
+pub type Sex = female | male
+
+pub data Parents { mother: Size, father: Size }
+
+pub data Person {
+  // The founders are generation 0.
+  generation: Size,
+  // The group that the person was born in, as an index into the founding groups.
+  group: Size,
+  sex: Sex,
+  // A founder has none.
+  parents: Parents?,
+}
+
+// `ancestor` is `person`, or is at most this many generations above them.
+pub spec fn descends(people: [Person], person: Int, ancestor: Int, generations: Int) -> Bool {
+  decreases generations
+
+  if person == ancestor { return true }
+  if generations <= 0 or not 0 <= person < people.size { return false }
+  parents = people[person].parents else return false
+  descends(people, parents.mother, ancestor, generations - 1)
+    or descends(people, parents.father, ancestor, generations - 1)
+}
+
+// The two have no ancestor in common within this many generations, and neither descends from the
+// other within them.
+pub spec fn are_unrelated(people: [Person], a: Int, b: Int, generations: Int) -> Bool {
+  every ancestor: Size {
+    not (descends(people, a, ancestor, generations) and descends(people, b, ancestor, generations))
+  }
+}
+
+// Returns the person and their ancestors, up to this many generations back. It goes a generation at
+// a time, so an ancestor who's reached by many lines is only followed once.
+pub fn lineage(people: [Person], person: Size, generations: Size) -> Set<Size> {
+  claim every id: Size { result.has(id) == descends(people, person, id, generations) }
+
+  var found = Set<Size>(), level = Set.of([person]), left = generations
+  while not level.is_empty() {
+    invariant every id: Size {
+      descends(people, person, id, generations)
+        == (found.has(id) or any_descends(people, level, id, left))
+    }
+
+    found.add_all(level)
+    if left == 0 { break }
+
+    above = parents_of(people, level)
+    prove every id: Size {
+      any_descends(people, level, id, left)
+        == (level.has(id) or any_descends(people, above, id, left - 1))
+    } by {
+      one_generation_up(people, level, above, id, left)
+    }
+
+    level = above
+    left -= 1
+  }
+
+  found
+}
+
+fn parents_of(people: [Person], children: Set<Size>) -> Set<Size> {
+  claim every id: Size {
+    result.has(id) == any child in children { is_parent(people, id, child) }
+  }
+
+  var found = Set<Size>()
+  for child in children {
+    parents = people[child].parents else continue
+    found.add(parents.mother)
+    found.add(parents.father)
+  }
+
+  found
+}
+
+spec fn is_parent(people: [Person], parent: Int, child: Int) -> Bool {
+  0 <= child < people.size
+    and people[child].parents is some(parents)
+    and (parent == parents.mother or parent == parents.father)
+}
+
+spec fn any_descends(people: [Person], level: Set<Size>, ancestor: Int, generations: Int) -> Bool {
+  any member in level { descends(people, member, ancestor, generations) }
+}
+
+proof fn one_generation_up(
+  people: [Person],
+  level: Set<Size>,
+  above: Set<Size>,
+  ancestor: Size,
+  generations: Int,
+) {
+  require generations >= 1
+  require every id: Size {
+    above.has(id) == any child in level { is_parent(people, id, child) }
+  }
+
+  claim any_descends(people, level, ancestor, generations)
+    == (level.has(ancestor) or any_descends(people, above, ancestor, generations - 1))
+
+  prove every child in level {
+    if 0 <= child < people.size and people[child].parents is some(parents) {
+      is_parent(people, parents.mother, child)
+        and is_parent(people, parents.father, child)
+        and above.has(parents.mother)
+        and above.has(parents.father)
+    }
+  }
+}
