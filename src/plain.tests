@@ -1,4 +1,5 @@
-// A plain form of a chromosome copy for tests, which lists the origin of every position.
+// Slow, plain forms of chromosome copies and of kinship, for tests to compare with.
+import ./pedigree { Person }
 import ./segments { Origin, Segment, Side }
 
 // With so few origins, generated copies often agree at a position.
@@ -27,4 +28,20 @@ pub fn to_segments(origins: [Origin]) -> List<Segment> {
   }
 
   segments
+}
+
+// Returns the person and their ancestors within some generations, once for each line of descent.
+pub fn all_lines(people: [Person], id: Size, generations: Int) -> List<Size> {
+  var found: List<Size> = [id]
+  if generations > 0 and people[id].parents is some(parents) {
+    found += all_lines(people, parents.mother, generations - 1)
+    found += all_lines(people, parents.father, generations - 1)
+  }
+
+  found
+}
+
+pub fn share_ancestor(people: [Person], a: Size, b: Size, generations: Int) -> Bool {
+  of_b = all_lines(people, b, generations)
+  all_lines(people, a, generations).any(id => of_b.has(id))
 }

@@ -1,0 +1,82 @@
+import random
+import ./plain { share_ancestor }
+
+fn founder(sex: Sex) -> Person { Person { generation: 0, group: 0, sex, parents: none } }
+
+fn child(generation: Size, sex: Sex, mother: Size, father: Size) -> Person {
+  Person { generation, group: 0, sex, parents: Parents { mother, father } }
+}
+
+const family: List<Person> = [
+  founder(:female),
+  founder(:male),
+  founder(:female),
+  founder(:male),
+  child(1, :female, 0, 1),
+  child(1, :male, 0, 1),  // 5 is the brother of 4.
+  child(1, :male, 2, 1),  // 6 is her half brother.
+  child(1, :male, 2, 3),  // 7 is no relative of hers.
+  child(1, :female, 2, 3),
+  child(2, :female, 4, 7),
+  child(2, :male, 8, 5),  // 10 is a double first cousin of 9.
+]
+
+fn can_pair(woman: Size, man: Size, cousin_limit: Size) -> Bool {
+  var rng = random.new(0)
+  pair_up(family, [woman, man], cousin_limit, edit rng) == [Parents { mother: woman, father: man }]
+}
+
+test can_pair {
+  4, 5, 0  => true
+  4, 5, 1  => false
+  4, 6, 0  => true
+  4, 6, 1  => false
+  4, 7, 9  => true
+  9, 10, 1 => true
+  9, 10, 2 => false
+  0, 1, 9  => true
+  0, 2, 0  => false
+}
+
+type Few = Int where 0 <= it <= 3
+data Birth { sex: Sex, mother: Few, father: Few }
+
+test "nobody has two partners, or a related one, or is left single needlessly" (
+  seed: u64,
+  births: List<Birth>,
+  cousin_limit: Few,
+) {
+  var people = copy family, adults = List<Size>(), rng = random.new(seed)
+  mothers: [Size; 4] = [4, 8, 0, 2]
+  fathers: [Size; 4] = [5, 6, 7, 3]
+  for birth in births {
+    adults.push(people.size)
+    people.push(child(2, birth.sex, mothers[birth.mother], fathers[birth.father]))
+  }
+
+  var single = Set.of(adults)
+  for couple in pair_up(people, adults, cousin_limit, edit rng) {
+    expect single.swap_remove(couple.mother) and single.swap_remove(couple.father)
+    expect people[couple.mother].sex == :female and people[couple.father].sex == :male
+    expect not share_ancestor(people, couple.mother, couple.father, cousin_limit)
+  }
+
+  for a in single {
+    for b in single {
+      expect people[a].sex == people[b].sex or share_ancestor(people, a, b, cousin_limit)
+    }
+  }
+}
+
+test "each possible couple is as likely" {
+  people = [founder(:female), founder(:female), founder(:female), founder(:male), founder(:male)]
+  var rng = random.new(1), counts = Map<(Size, Size), Int>()
+  for _ in 0..3000 {
+    for couple in pair_up(people, [0, 1, 2, 3, 4], 1, edit rng) {
+      counts.increment((couple.mother, couple.father))
+    }
+  }
+
+  // That's four standard deviations on each side.
+  expect counts.size == 6 and counts.all((_, count) => 896 <= count <= 1104)
+}
