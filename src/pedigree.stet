@@ -14,6 +14,11 @@ pub data Person {
   parents: Parents?,
 }
 
+// Women and men are born in turn, so that a group has as many of each as it can.
+pub fn sex_by_birth_order(index: Size) -> Sex {
+  if index % 2 == 0 { :female } else { :male }
+}
+
 // `ancestor` is `person`, or is at most this many generations above them.
 pub spec fn descends(people: [Person], person: Int, ancestor: Int, generations: Int) -> Bool {
   decreases generations
