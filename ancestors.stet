@@ -1,5 +1,8 @@
 // Breeds a fictional population whose true ancestry is known.
-import ./src/genome { ChromosomePair, founder_genome, is_complete }
+import random
+import ./src/births { CannotBreed, plan_births }
+import ./src/genome { ChromosomePair, conceive, founder_genome, is_complete, is_inherited }
+import ./src/pairing { births_keep_limit, keeps_limit }
 import ./src/pedigree { Person, sex_by_birth_order }
 import ./src/setup { BadSetup, Setup }
 
@@ -11,10 +14,40 @@ UnknownPerson is Shown {
 }
 
 // Everyone who has ever been born. Ids count from 0 in order of birth, and never change.
-pub type Population { setup: Setup, people: List<Person>, genomes: List<List<ChromosomePair>> }
+pub type Population {
+  setup: Setup,
+  people: List<Person>,
+  genomes: List<List<ChromosomePair>>,
+  // The newest generation's number and its first id. Its people are the adults of the next.
+  generation: Size = 0,
+  first_adult: Size = 0,
+}
   claim @genomes.size == @people.size
   // **Coverage.**
   claim every genome in @genomes { is_complete(genome, @setup.chromosome_lengths) }
+  // **Inheritance.**
+  claim every id, person in @people { is_child_of(@genomes[id], person, @genomes, @setup) }
+  // **Relatives.**
+  claim keeps_limit(@people, @setup.cousin_limit)
+  claim every method { @setup == old @setup }
+
+// If the person has parents, `genome` is inherited from theirs.
+spec fn is_child_of(
+  genome: [ChromosomePair],
+  person: Person,
+  genomes: [List<ChromosomePair>],
+  setup: Setup,
+) -> Bool {
+  parents = person.parents else return true
+  parents.mother < genomes.size
+    and parents.father < genomes.size
+    and is_inherited(
+      genome,
+      genomes[parents.mother],
+      genomes[parents.father],
+      setup.chromosome_lengths,
+    )
+}
 
 // Creates the founders, who are generation 0, one group after another.
 export fn Population.new(setup: Setup) -> Population fails BadSetup {
@@ -30,6 +63,69 @@ export fn Population.new(setup: Setup) -> Population fails BadSetup {
 
   genomes = List.filled_by(people.size, id => founder_genome(id, setup.chromosome_lengths))
   Population { setup, people, genomes }
+}
+
+// Pairs the newest generation's adults within their groups, and breeds `children[group]` children
+// in each group. Returns the children's ids.
+export fn Population.breed(edit self, children: [Size]) -> List<Size> fails CannotBreed {
+  // **Repeatable.** A refusal changes nothing, and a success changes nobody who was born already.
+  claim if fails { identical(self, old self) }
+  claim (old @people).is_prefix_of(@people) and (old @genomes).is_prefix_of(@genomes)
+  claim if succeeds { @people.size == old @people.size + children.sum() }
+  claim every child in @people[old @people.size..] { child.parents is not none }
+
+  group_count = @setup.founders.size
+  if children.size != group_count { fail :wrong_group_count(group_count, children.size) }
+
+  // Each generation has its own stream of numbers, so a refused attempt uses up none.
+  generation = @generation + 1
+  var rng = random.stream(@setup.seed, generation)
+
+  var adults = List.filled(group_count, List<Size>())
+  for id in @first_adult..@people.size {
+    invariant adults.size == group_count and every ids in adults {
+      every adult in ids { adult < @people.size }
+    }
+
+    adults[@people[id].group].push(id)
+  }
+
+  births = plan_births(@people, adults, children, generation, @setup.cousin_limit, edit rng)
+  genomes = @conceive_all(births, edit rng)
+  proof births_keep_limit(@people, births, @setup.cousin_limit)
+
+  first_child = @people.size
+  ids = List.filled_by(births.size, index => Size(first_child + index))
+  @people.append(births)
+  @genomes.append(genomes)
+  (@generation, @first_adult) = (generation, first_child)
+  ids
+}
+
+fn Population.conceive_all(
+  self,
+  births: [Person],
+  edit rng: random.Rng,
+) -> List<List<ChromosomePair>> {
+  claim result.size == births.size
+  claim every genome in result { is_complete(genome, @setup.chromosome_lengths) }
+  claim every i, child in births { is_child_of(result[i], child, @genomes, @setup) }
+
+  var genomes = List<List<ChromosomePair>>()
+  for done, child in births {
+    invariant genomes.size == done
+    invariant every genome in genomes { is_complete(genome, @setup.chromosome_lengths) }
+    invariant every i in 0..done { is_child_of(genomes[i], births[i], @genomes, @setup) }
+
+    parents = child.parents else panic("only founders have no parents")
+    mother = @genomes[parents.mother]
+    father = @genomes[parents.father]
+    genomes.push(
+      conceive(mother, father, @setup.chromosome_lengths, @setup.crossover_spacing, edit rng)
+    )
+  }
+
+  genomes
 }
 
 // Returns the whole pedigree. A person's id is their index in it.

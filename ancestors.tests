@@ -1,6 +1,7 @@
 import ./src/genome { Length }
-import ./src/plain { spell_out }
-import ./src/segments { Origin }
+import ./src/pedigree { Parents }
+import ./src/plain { share_ancestor, spell_out }
+import ./src/segments { Origin, Segment }
 
 fn setup_with(founders: [Size], cousin_limit: Size = 0, seed: u64 = 1) -> Setup {
   Setup { founders, chromosome_lengths: [12, 5, 1], cousin_limit, seed, crossover_spacing: 4 }
@@ -33,4 +34,85 @@ test "a genome has to have a chromosome, and a length that can be counted" {
   expect with_lengths([1 << 54, 1 << 54]) succeeds
   expect with_lengths([1 << 55, 1]) fails :genome_too_long
   expect with_lengths(List.filled(300, 1 << 56)) fails :genome_too_long
+}
+
+test "children are born in the numbers asked for, to couples of their own group" {
+  var population = Population.new(setup_with([2, 2, 1]))
+  expect population.breed([1, 2, 0]) == [5, 6, 7]
+  expect population.people()[5..] == [
+    Person { generation: 1, group: 0, sex: :female, parents: Parents { mother: 0, father: 1 } },
+    Person { generation: 1, group: 1, sex: :female, parents: Parents { mother: 2, father: 3 } },
+    Person { generation: 1, group: 1, sex: :male, parents: Parents { mother: 2, father: 3 } },
+  ]
+}
+
+test "children have to be given for each group" {
+  var population = Population.new(setup_with([2, 2]))
+  expect population.breed([1]) fails :wrong_group_count(2, 1)
+  expect population.breed([1, 1, 1]) fails :wrong_group_count(2, 3)
+}
+
+test "a group of siblings can only breed if the limit allows it" {
+  var strict = Population.new(setup_with([2], 1)), lax = Population.new(setup_with([2], 0))
+  expect strict.breed([6]) succeeds and lax.breed([6]) succeeds
+  expect strict.breed([6]) fails :no_couple(0)
+  expect lax.breed([6]) succeeds
+}
+
+test "a generation with no children ends the line" {
+  var population = Population.new(setup_with([4]))
+  expect population.breed([0]) == []
+  expect population.breed([1]) fails :no_couple(0)
+}
+
+type Few = Int where 0 <= it <= 3
+
+// Breeds two groups for up to four generations, and stops early if a group can't go on.
+fn small_history(seed: u64, cousin_limit: Few) -> Population {
+  var population = Population.new(setup_with([10, 8], cousin_limit, seed))
+  for _ in 0..4 {
+    _ = population.breed([8, 10]) catch :no_couple(_) { break }
+  }
+
+  population
+}
+
+fn expect_inherited(child: [Segment], parent: ChromosomePair, length: Length) {
+  origins = spell_out(child)
+  maternal = spell_out(parent.maternal)
+  paternal = spell_out(parent.paternal)
+  expect origins.size == length
+  for at, origin in origins { expect origin == maternal[at] or origin == paternal[at] }
+}
+
+test "each child inherits from an unrelated couple of the generation before" (
+  seed: u64,
+  cousin_limit: Few,
+) {
+  population = small_history(seed, cousin_limit)
+  people = population.people()
+  expect people.size >= 36
+  for id in 18..people.size {
+    Parents { mother, father } = people[id].parents else panic("a child has parents")
+    expect people[mother].sex == :female and people[father].sex == :male
+    expect [mother, father].all(parent => people[parent].generation == people[id].generation - 1)
+    expect not share_ancestor(people, mother, father, cousin_limit)
+
+    for i, length in population.setup.chromosome_lengths {
+      expect_inherited(population.genome(id)[i].maternal, population.genome(mother)[i], length)
+      expect_inherited(population.genome(id)[i].paternal, population.genome(father)[i], length)
+    }
+  }
+}
+
+test "a seed gives the same history each time, and another seed gives another" {
+  expect small_history(1, 1) == small_history(1, 1)
+  expect small_history(1, 1).people() != small_history(2, 1).people()
+}
+
+test "a refused generation has no effect on the next attempt" {
+  var refused = Population.new(setup_with([6, 1])), direct = Population.new(setup_with([6, 1]))
+  expect refused.breed([5, 5]) fails :no_couple(1)
+  expect refused.breed([5, 0]) == direct.breed([5, 0])
+  expect refused == direct
 }

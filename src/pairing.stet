@@ -1,6 +1,8 @@
 // Pairs adults at random, but never with a close relative.
 import random { Rng }
-import ./pedigree { Parents, Person, Sex, are_unrelated, descends, lineage }
+import ./pedigree {
+  Parents, Person, Sex, are_unrelated, births_keep_descent, descends, is_parent, lineage,
+}
 
 // The couple are a woman and a man who have no ancestor in common within the limit.
 pub spec fn may_pair(people: [Person], couple: Parents, cousin_limit: Int) -> Bool {
@@ -9,6 +11,13 @@ pub spec fn may_pair(people: [Person], couple: Parents, cousin_limit: Int) -> Bo
     and couple.father < people.size
     and people[couple.father].sex == :male
     and are_unrelated(people, couple.mother, couple.father, cousin_limit)
+}
+
+// Everyone's parents were allowed to pair.
+pub spec fn keeps_limit(people: [Person], cousin_limit: Int) -> Bool {
+  every person in people {
+    if person.parents is some(couple) { may_pair(people, couple, cousin_limit) }
+  }
 }
 
 // An adult who has no partner yet. The lineage is kept, since many partners may be tried.
@@ -74,4 +83,55 @@ fn find_partner(woman: Single, men: [Single], edit rng: Rng) -> Size? {
   }
 
   none
+}
+
+// Births don't change how the people before them are related.
+pub proof fn births_keep_limit(people: [Person], births: [Person], cousin_limit: Int) {
+  require keeps_limit(people, cousin_limit)
+  require every child in births {
+    child.parents is some(couple) and may_pair(people, couple, cousin_limit)
+  }
+
+  claim keeps_limit(people + births, cousin_limit)
+
+  prove every person in people + births {
+    if person.parents is some(couple) { may_pair(people + births, couple, cousin_limit) }
+  } by {
+    if person.parents is some(couple) { still_may_pair(people, births, couple, cousin_limit) }
+  }
+}
+
+proof fn still_may_pair(people: [Person], births: [Person], couple: Parents, cousin_limit: Int) {
+  require keeps_limit(people, cousin_limit), may_pair(people, couple, cousin_limit)
+  claim may_pair(people + births, couple, cousin_limit)
+
+  prove every id: Size {
+    not (descends(people + births, couple.mother, id, cousin_limit)
+      and descends(people + births, couple.father, id, cousin_limit))
+  } by {
+    births_keep_descent(people, births, couple.mother, id, cousin_limit)
+    births_keep_descent(people, births, couple.father, id, cousin_limit)
+  }
+}
+
+// **Relatives,** in a family's words. A limit of 1 keeps siblings and half siblings apart, and a
+// limit of 2 also keeps first cousins apart.
+pub proof fn no_siblings_or_first_cousins(
+  people: [Person],
+  couple: Parents,
+  cousin_limit: Int,
+  shared: Size,
+  her_parent: Size,
+  his_parent: Size,
+) {
+  require may_pair(people, couple, cousin_limit)
+  require is_parent(people, her_parent, couple.mother), is_parent(people, his_parent, couple.father)
+  claim if cousin_limit >= 1 { her_parent != his_parent }
+  claim if cousin_limit >= 2 {
+    not (is_parent(people, shared, her_parent) and is_parent(people, shared, his_parent))
+  }
+
+  prove descends(people, her_parent, her_parent, cousin_limit - 1)
+    and descends(people, his_parent, his_parent, cousin_limit - 1)
+  prove descends(people, shared, shared, cousin_limit - 2)
 }

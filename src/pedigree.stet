@@ -83,7 +83,7 @@ fn parents_of(people: [Person], children: Set<Size>) -> Set<Size> {
   found
 }
 
-spec fn is_parent(people: [Person], parent: Int, child: Int) -> Bool {
+pub spec fn is_parent(people: [Person], parent: Int, child: Int) -> Bool {
   0 <= child < people.size
     and people[child].parents is some(parents)
     and (parent == parents.mother or parent == parents.father)
@@ -115,5 +115,29 @@ proof fn one_generation_up(
         and above.has(parents.mother)
         and above.has(parents.father)
     }
+  }
+}
+
+pub proof fn births_keep_descent(
+  people: [Person],
+  births: [Person],
+  person: Int,
+  ancestor: Int,
+  generations: Int,
+) {
+  require 0 <= person < people.size
+  require every child in people {
+    if child.parents is some(parents) {
+      parents.mother < people.size and parents.father < people.size
+    }
+  }
+
+  claim descends(people + births, person, ancestor, generations)
+    == descends(people, person, ancestor, generations)
+  decreases generations
+
+  if generations > 0 and people[person].parents is some(parents) {
+    births_keep_descent(people, births, parents.mother, ancestor, generations - 1)
+    births_keep_descent(people, births, parents.father, ancestor, generations - 1)
   }
 }

@@ -1,0 +1,64 @@
+// Decides who is born in the next generation, and to whom.
+import random { Rng }
+import ./pairing { may_pair, pair_up }
+import ./pedigree { Person, sex_by_birth_order }
+
+// Why a generation wasn't bred.
+pub type CannotBreed =
+  // The numbers of children weren't given for exactly the population's groups.
+  | wrong_group_count(expected: Size, given: Size)
+  // This group was to have children, but no two of its adults may pair.
+  | no_couple(group: Size)
+
+CannotBreed is Shown {
+  fn text(self) -> Text {
+    match self {
+      :wrong_group_count(expected, given) =>
+        "there are {expected} groups, but children were given for {given}"
+      :no_couple(group) => "group {group} has no woman and man who are unrelated enough to pair"
+    }
+  }
+}
+
+// Pairs the adults of each group, and gives each of the group's children to a random couple.
+pub fn plan_births(
+  people: [Person],
+  adults_by_group: [List<Size>],
+  children: [Size],
+  generation: Size,
+  cousin_limit: Size,
+  edit rng: Rng,
+) -> List<Person> fails CannotBreed {
+  require adults_by_group.size == children.size
+  proved require every adults in adults_by_group {
+    every id in adults { id < people.size }
+  }
+
+  claim if succeeds { result.size == children.sum() }
+  claim if succeeds {
+    every child in result {
+      child.parents is some(couple) and may_pair(people, couple, cousin_limit)
+    }
+  }
+
+  var births = List<Person>()
+  for group, count in children {
+    invariant births.size == children[..group].sum()
+    invariant every child in births {
+      child.parents is some(couple) and may_pair(people, couple, cousin_limit)
+    }
+
+    couples = pair_up(people, adults_by_group[group], cousin_limit, edit rng)
+    for index in 0..count {
+      invariant births.size == children[..group].sum() + index
+      invariant every child in births {
+        child.parents is some(couple) and may_pair(people, couple, cousin_limit)
+      }
+
+      parents = rng.choice(couples) else fail :no_couple(group)
+      births.push(Person { generation, group, sex: sex_by_birth_order(index), parents })
+    }
+  }
+
+  births
+}
