@@ -2,6 +2,7 @@
 import random
 import ./src/births { CannotBreed, plan_births }
 import ./src/genome { ChromosomePair, conceive, founder_genome, is_complete, is_inherited }
+import ./src/mixing { BadMixing, MixingRate, settle }
 import ./src/pairing { births_keep_limit, keeps_limit }
 import ./src/pedigree { Person, sex_by_birth_order }
 import ./src/setup { BadSetup, Setup }
@@ -65,9 +66,11 @@ export fn Population.new(setup: Setup) -> Population fails BadSetup {
   Population { setup, people, genomes }
 }
 
-// Pairs the newest generation's adults within their groups, and breeds `children[group]` children
-// in each group. Returns the children's ids.
-export fn Population.breed(edit self, children: [Size]) -> List<Size> fails CannotBreed {
+// Breeds the next generation, and returns its ids. The newest generation's adults move between
+// groups at the mixing rates, and pair where they settle. Each group then has `children[group]`
+// children.
+export fn Population.breed(edit self, children: [Size], mixing: [MixingRate]) -> List<Size>
+    fails CannotBreed | BadMixing {
   // **Repeatable.** A refusal changes nothing, and a success changes nobody who was born already.
   claim if fails { identical(self, old self) }
   claim (old @people).is_prefix_of(@people) and (old @genomes).is_prefix_of(@genomes)
@@ -81,15 +84,7 @@ export fn Population.breed(edit self, children: [Size]) -> List<Size> fails Cann
   generation = @generation + 1
   var rng = random.stream(@setup.seed, generation)
 
-  var adults = List.filled(group_count, List<Size>())
-  for id in @first_adult..@people.size {
-    invariant adults.size == group_count and every ids in adults {
-      every adult in ids { adult < @people.size }
-    }
-
-    adults[@people[id].group].push(id)
-  }
-
+  adults = settle(@people, @first_adult, group_count, mixing, edit rng)
   births = plan_births(@people, adults, children, generation, @setup.cousin_limit, edit rng)
   genomes = @conceive_all(births, edit rng)
   proof births_keep_limit(@people, births, @setup.cousin_limit)

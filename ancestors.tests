@@ -38,7 +38,7 @@ test "a genome has to have a chromosome, and a length that can be counted" {
 
 test "children are born in the numbers asked for, to couples of their own group" {
   var population = Population.new(setup_with([2, 2, 1]))
-  expect population.breed([1, 2, 0]) == [5, 6, 7]
+  expect population.breed([1, 2, 0], []) == [5, 6, 7]
   expect population.people()[5..] == [
     Person { generation: 1, group: 0, sex: :female, parents: Parents { mother: 0, father: 1 } },
     Person { generation: 1, group: 1, sex: :female, parents: Parents { mother: 2, father: 3 } },
@@ -48,22 +48,37 @@ test "children are born in the numbers asked for, to couples of their own group"
 
 test "children have to be given for each group" {
   var population = Population.new(setup_with([2, 2]))
-  expect population.breed([1]) fails :wrong_group_count(2, 1)
-  expect population.breed([1, 1, 1]) fails :wrong_group_count(2, 3)
+  expect population.breed([1], []) fails :wrong_group_count(2, 1)
+  expect population.breed([1, 1, 1], []) fails :wrong_group_count(2, 3)
 }
 
 test "a group of siblings can only breed if the limit allows it" {
   var strict = Population.new(setup_with([2], 1)), lax = Population.new(setup_with([2], 0))
-  expect strict.breed([6]) succeeds and lax.breed([6]) succeeds
-  expect strict.breed([6]) fails :no_couple(0)
-  expect lax.breed([6]) succeeds
+  expect strict.breed([6], []) succeeds and lax.breed([6], []) succeeds
+  expect strict.breed([6], []) fails :no_couple(0)
+  expect lax.breed([6], []) succeeds
 }
 
 test "a generation with no children ends the line" {
   var population = Population.new(setup_with([4]))
-  expect population.breed([0]) == []
-  expect population.breed([1]) fails :no_couple(0)
+  expect population.breed([0], []) == []
+  expect population.breed([1], []) fails :no_couple(0)
 }
+
+test "a group with no founders can be settled from the others" {
+  // Group 0 has one woman. Group 1 has a woman and a man, and both move.
+  var population = Population.new(setup_with([1, 2, 0]))
+  mixing = [0, 1].map(from => MixingRate { from, to: 2, per_million: 1_000_000 })
+  expect population.breed([0, 0, 1], []) fails :no_couple(2)
+  expect population.breed([0, 1, 1], mixing) fails :no_couple(1)
+  expect population.breed([0, 0, 1], mixing) == [3]
+  expect population.people()[3] is Person { group: 2, parents: some(Parents { father: 2, .. }), .. }
+}
+
+const both_ways: List<MixingRate> = [
+  MixingRate { from: 0, to: 1, per_million: 100_000 },
+  MixingRate { from: 1, to: 0, per_million: 100_000 },
+]
 
 type Few = Int where 0 <= it <= 3
 
@@ -71,7 +86,7 @@ type Few = Int where 0 <= it <= 3
 fn small_history(seed: u64, cousin_limit: Few) -> Population {
   var population = Population.new(setup_with([10, 8], cousin_limit, seed))
   for _ in 0..4 {
-    _ = population.breed([8, 10]) catch :no_couple(_) { break }
+    _ = population.breed([8, 10], both_ways) catch :no_couple(_) { break }
   }
 
   population
@@ -112,7 +127,7 @@ test "a seed gives the same history each time, and another seed gives another" {
 
 test "a refused generation has no effect on the next attempt" {
   var refused = Population.new(setup_with([6, 1])), direct = Population.new(setup_with([6, 1]))
-  expect refused.breed([5, 5]) fails :no_couple(1)
-  expect refused.breed([5, 0]) == direct.breed([5, 0])
+  expect refused.breed([5, 5], []) fails :no_couple(1)
+  expect refused.breed([5, 0], []) == direct.breed([5, 0], [])
   expect refused == direct
 }
