@@ -6,6 +6,7 @@ import ./src/mixing { BadMixing, MixingRate, settle }
 import ./src/pairing { births_keep_limit, keeps_limit }
 import ./src/pedigree { Person, sex_by_birth_order }
 import ./src/setup { BadSetup, Setup }
+import ./src/shares { Share, ancestry_shares, positions_from }
 
 // Nobody has this id.
 pub data UnknownPerson { id: Size }
@@ -136,6 +137,23 @@ export fn Population.genome(self, id: Size) -> List<ChromosomePair> fails Unknow
 
   @check_id(id)
   @genomes[id]
+}
+
+// Returns a person's true ancestry, as a share for each founding group.
+export fn Population.ancestry(self, id: Size) -> List<Share> fails UnknownPerson {
+  claim succeeds == (id < @people.size)
+
+  // **True shares.**
+  claim if succeeds {
+    result.size == @setup.founders.size
+      and every group, share in result {
+        share.positions == positions_from(@genomes[id], @people, group)
+      }
+      and result.sum(share => share.positions) == 2 * @setup.chromosome_lengths.sum()
+  }
+
+  @check_id(id)
+  ancestry_shares(@genomes[id], @setup.chromosome_lengths, @people, @setup.founders.size)
 }
 
 fn Population.check_id(self, id: Size) fails UnknownPerson {

@@ -23,6 +23,7 @@ test "a founder's segments are labeled with their own id" {
 test "an unknown person is refused" {
   population = Population.new(setup_with([2]))
   expect population.genome(2) fails UnknownPerson { id: 2 }
+  expect population.ancestry(2) fails UnknownPerson { id: 2 }
 }
 
 fn with_lengths(chromosome_lengths: [Length]) -> Population {
@@ -130,4 +131,41 @@ test "a refused generation has no effect on the next attempt" {
   expect refused.breed([5, 5], []) fails :no_couple(1)
   expect refused.breed([5, 0], []) == direct.breed([5, 0], [])
   expect refused == direct
+}
+
+test "a child of founders has half from each parent's group, wherever they're born" (seed: u64) {
+  // The only man is from group 1. He pairs with the woman from group 0, or the one from his own.
+  var population = Population.new(setup_with([1, 2, 0], seed: seed))
+  mixing = [0, 1].map(from => MixingRate { from, to: 2, per_million: 1_000_000 })
+  _ = population.breed([0, 0, 1], mixing)
+
+  nothing = Share { positions: 0, fraction: 0.0 }
+  half = Share { positions: 18, fraction: 0.5 }
+  whole = Share { positions: 36, fraction: 1.0 }
+  if population.people()[3].parents?.mother == 0 {
+    expect population.ancestry(3) == [half, half, nothing]
+  } else {
+    expect population.ancestry(3) == [nothing, whole, nothing]
+  }
+}
+
+test "shares agree with counting one position at a time" (seed: u64) {
+  population = small_history(seed, 1)
+  for id in 0..population.people().size {
+    origins =
+      population.genome(id).flat_map(pair => spell_out(pair.maternal) + spell_out(pair.paternal))
+
+    // Group 0 has the first ten founders.
+    counts = [
+      origins.count(origin => origin.founder < 10),
+      origins.count(origin => origin.founder >= 10),
+    ]
+    expect population.ancestry(id)
+      == counts.map(positions => Share { positions, fraction: F64(positions) / 36.0 })
+  }
+}
+
+test "the longest genome's shares can be counted" {
+  population = with_lengths([1 << 54, 1 << 54])
+  expect population.ancestry(0) == [Share { positions: 1 << 56, fraction: 1.0 }]
 }
