@@ -7,6 +7,7 @@ import ./src/pairing { births_keep_limit, keeps_limit }
 import ./src/pedigree { Person, sex_by_birth_order }
 import ./src/setup { BadSetup, Setup }
 import ./src/shares { Share, ancestry_shares, positions_from }
+import ./src/sharing { SharedSegment, find_shared, has_all_shared, has_only_shared }
 
 // Nobody has this id.
 pub data UnknownPerson { id: Size }
@@ -154,6 +155,24 @@ export fn Population.ancestry(self, id: Size) -> List<Share> fails UnknownPerson
 
   @check_id(id)
   ancestry_shares(@genomes[id], @setup.chromosome_lengths, @people, @setup.founders.size)
+}
+
+// Returns the segments that two people inherited in common, by chromosome, then by the two sides,
+// and then by position. Each has one origin, so a shared stretch that changes origin partway comes
+// as several segments that touch.
+export fn Population.shared_segments(self, first: Size, second: Size) -> List<SharedSegment>
+    fails UnknownPerson {
+  claim succeeds == (first < @people.size and second < @people.size)
+
+  // **True sharing.**
+  claim if succeeds {
+    has_only_shared(result, @genomes[first], @genomes[second])
+      and has_all_shared(result, @genomes[first], @genomes[second], @setup.chromosome_lengths)
+  }
+
+  @check_id(first)
+  @check_id(second)
+  find_shared(@genomes[first], @genomes[second], @setup.chromosome_lengths)
 }
 
 fn Population.check_id(self, id: Size) fails UnknownPerson {

@@ -24,6 +24,8 @@ test "an unknown person is refused" {
   population = Population.new(setup_with([2]))
   expect population.genome(2) fails UnknownPerson { id: 2 }
   expect population.ancestry(2) fails UnknownPerson { id: 2 }
+  expect population.shared_segments(2, 0) fails UnknownPerson { id: 2 }
+  expect population.shared_segments(0, 3) fails UnknownPerson { id: 3 }
 }
 
 fn with_lengths(chromosome_lengths: [Length]) -> Population {
@@ -168,4 +170,16 @@ test "shares agree with counting one position at a time" (seed: u64) {
 test "the longest genome's shares can be counted" {
   population = with_lengths([1 << 54, 1 << 54])
   expect population.ancestry(0) == [Share { positions: 1 << 56, fraction: 1.0 }]
+}
+
+test "founders share nothing, and a child shares one whole copy with a founding parent" (
+  seed: u64,
+) {
+  var population = Population.new(setup_with([2], seed: seed))
+  _ = population.breed([1], [])
+  expect population.shared_segments(0, 1) == []
+
+  with_father = population.shared_segments(2, 1)
+  expect with_father.all(item => item.first_side == :paternal and item.segment.origin.founder == 1)
+  expect with_father.sum(item => item.segment.end - item.segment.start) == 18
 }

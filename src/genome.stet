@@ -8,6 +8,16 @@ pub type Length = Size where it >= 1
 // A person's two copies of one chromosome.
 pub data ChromosomePair { maternal: List<Segment>, paternal: List<Segment> }
 
+pub fn ChromosomePair.on(self, side: Side) -> [Segment] {
+  // The claims about sharing name copies by this method, so they'd miss a slip in it.
+  claim result == if side == :maternal { @maternal } else { @paternal }
+
+  match side {
+    :maternal => @maternal
+    :paternal => @paternal
+  }
+}
+
 // The genome has a pair for each chromosome, and both copies are covered exactly.
 pub spec fn is_complete(genome: [ChromosomePair], lengths: [Length]) -> Bool {
   genome.size == lengths.size and every i, pair in genome {
