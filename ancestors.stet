@@ -4,7 +4,7 @@ import ./src/births { CannotBreed, plan_births }
 import ./src/genome { ChromosomePair, conceive, founder_genome, is_complete, is_inherited }
 import ./src/mixing { BadMixing, MixingRate, settle }
 import ./src/pairing { births_keep_limit, keeps_limit }
-import ./src/pedigree { Person, sex_by_birth_order }
+import ./src/pedigree { Person, descends, lineage, sex_by_birth_order }
 import ./src/setup { BadSetup, Setup }
 import ./src/shares { Share, ancestry_shares, positions_from }
 import ./src/sharing { SharedSegment, find_shared, has_all_shared, has_only_shared }
@@ -15,6 +15,9 @@ pub data UnknownPerson { id: Size }
 UnknownPerson is Shown {
   fn text(self) -> Text { "there's no person {@id}" }
 }
+
+// One person in a family tree.
+pub data Relative { id: Size, person: Person }
 
 // Everyone who has ever been born. Ids count from 0 in order of birth, and never change.
 pub type Population {
@@ -130,6 +133,26 @@ export fn Population.people(self) -> List<Person> {
   claim result == @people
 
   @people
+}
+
+// Returns a person and their ancestors up to `generations` back, each once, in order of id. The
+// oldest of them still name their parents, who aren't in the tree.
+export fn Population.family_tree(self, id: Size, generations: Size) -> List<Relative>
+    fails UnknownPerson {
+  claim succeeds == (id < @people.size)
+  claim if succeeds {
+    every other: Size {
+      result.any(relative => relative.id == other) == descends(@people, id, other, generations)
+    }
+  }
+
+  claim if succeeds {
+    every relative in result { @people.get(relative.id) == relative.person }
+  }
+
+  @check_id(id)
+  ids = lineage(@people, id, generations).keys().sorted()
+  ids.map(member => Relative { id: member, person: @people[member] })
 }
 
 // Returns a person's segments, as a pair of copies for each chromosome.

@@ -1,6 +1,6 @@
 import ./src/genome { Length }
 import ./src/pedigree { Parents }
-import ./src/plain { share_ancestor, spell_out }
+import ./src/plain { all_lines, share_ancestor, spell_out }
 import ./src/segments { Origin, Segment }
 
 fn setup_with(founders: [Size], cousin_limit: Size = 0, seed: u64 = 1) -> Setup {
@@ -23,6 +23,7 @@ test "a founder's segments are labeled with their own id" {
 test "an unknown person is refused" {
   population = Population.new(setup_with([2]))
   expect population.genome(2) fails UnknownPerson { id: 2 }
+  expect population.family_tree(2, 1) fails UnknownPerson { id: 2 }
   expect population.ancestry(2) fails UnknownPerson { id: 2 }
   expect population.shared_segments(2, 0) fails UnknownPerson { id: 2 }
   expect population.shared_segments(0, 3) fails UnknownPerson { id: 3 }
@@ -182,4 +183,15 @@ test "founders share nothing, and a child shares one whole copy with a founding 
   with_father = population.shared_segments(2, 1)
   expect with_father.all(item => item.first_side == :paternal and item.segment.origin.founder == 1)
   expect with_father.sum(item => item.segment.end - item.segment.start) == 18
+}
+
+test "a family tree has each ancestor once, in order" (seed: u64, generations: Few) {
+  population = small_history(seed, 0)
+  people = population.people()
+  youngest = people.size - 1
+
+  var ids = all_lines(people, youngest, generations).sorted()
+  ids.dedup()
+  expect population.family_tree(youngest, generations)
+    == ids.map(id => Relative { id, person: people[id] })
 }
