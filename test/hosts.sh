@@ -4,3 +4,4 @@ set -eu
 
 stet build --lib rust ancestors.stet -o dist/rust
 cargo test --offline --quiet --manifest-path hosts/rust/Cargo.toml
+cargo run --offline --quiet --manifest-path hosts/rust/Cargo.toml
