@@ -61,6 +61,8 @@ pub fn recombine(
     start = end
   }
 
+  // Every copy is kept for good, and together they take nearly all of a population's memory.
+  child.shrink_to_fit()
   child
 }
 
