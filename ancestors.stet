@@ -62,8 +62,9 @@ export fn Population.new(setup: Setup) -> Population fails BadSetup {
   setup.validate()
   var people = List<Person>()
   for group, count in setup.founders {
-    for index in 0..count {
-      people.push(Person { generation: 0, group, sex: sex_by_birth_order(index), parents: none })
+    for _ in 0..count {
+      sex = sex_by_birth_order(people.size)
+      people.push(Person { generation: 0, group, sex, parents: none })
     }
   }
 

@@ -10,7 +10,7 @@ fn setup_with(founders: [Size], cousin_limit: Size = 0, seed: u64 = 1) -> Setup 
 test "founders are numbered group by group, women and men in turn" {
   people = Population.new(setup_with([3, 0, 1])).people()
   expect people.map(person => person.group) == [0, 0, 0, 2]
-  expect people.map(person => person.sex) == [:female, :male, :female, :female]
+  expect people.map(person => person.sex) == [:female, :male, :female, :male]
   expect people.all(person => person.generation == 0 and person.parents is none)
 }
 
@@ -45,8 +45,8 @@ test "children are born in the numbers asked for, to couples of their own group"
   expect population.breed([1, 2, 0], []) == [5, 6, 7]
   expect population.people()[5..] == [
     Person { generation: 1, group: 0, sex: :female, parents: Parents { mother: 0, father: 1 } },
-    Person { generation: 1, group: 1, sex: :female, parents: Parents { mother: 2, father: 3 } },
     Person { generation: 1, group: 1, sex: :male, parents: Parents { mother: 2, father: 3 } },
+    Person { generation: 1, group: 1, sex: :female, parents: Parents { mother: 2, father: 3 } },
   ]
 }
 
@@ -70,13 +70,13 @@ test "a generation with no children ends the line" {
 }
 
 test "a group with no founders can be settled from the others" {
-  // Group 0 has one woman. Group 1 has a woman and a man, and both move.
+  // Group 0 has one woman. Group 1 has a man and a woman, and both move.
   var population = Population.new(setup_with([1, 2, 0]))
   mixing = [0, 1].map(from => MixingRate { from, to: 2, per_million: 1_000_000 })
   expect population.breed([0, 0, 1], []) fails :no_couple(2)
   expect population.breed([0, 1, 1], mixing) fails :no_couple(1)
   expect population.breed([0, 0, 1], mixing) == [3]
-  expect population.people()[3] is Person { group: 2, parents: some(Parents { father: 2, .. }), .. }
+  expect population.people()[3] is Person { group: 2, parents: some(Parents { father: 1, .. }), .. }
 }
 
 const both_ways: List<MixingRate> = [
@@ -136,20 +136,15 @@ test "a refused generation has no effect on the next attempt" {
   expect refused == direct
 }
 
-test "a child of founders has half from each parent's group, wherever they're born" (seed: u64) {
-  // The only man is from group 1. He pairs with the woman from group 0, or the one from his own.
-  var population = Population.new(setup_with([1, 2, 0], seed: seed))
+test "a child of two groups' founders is half of each, wherever they're born" (seed: u64) {
+  var population = Population.new(setup_with([1, 1, 0], seed: seed))
   mixing = [0, 1].map(from => MixingRate { from, to: 2, per_million: 1_000_000 })
   _ = population.breed([0, 0, 1], mixing)
 
   nothing = Share { positions: 0, fraction: 0.0 }
   half = Share { positions: 18, fraction: 0.5 }
-  whole = Share { positions: 36, fraction: 1.0 }
-  if population.people()[3].parents?.mother == 0 {
-    expect population.ancestry(3) == [half, half, nothing]
-  } else {
-    expect population.ancestry(3) == [nothing, whole, nothing]
-  }
+  expect population.ancestry(2) == [half, half, nothing]
+  expect population.ancestry(1) == [nothing, Share { positions: 36, fraction: 1.0 }, nothing]
 }
 
 test "shares agree with counting one position at a time" (seed: u64) {

@@ -56,7 +56,7 @@ pub fn plan_births(
       }
 
       parents = rng.choice(couples) else fail :no_couple(group)
-      births.push(Person { generation, group, sex: sex_by_birth_order(index), parents })
+      births.push(Person { generation, group, sex: sex_by_birth_order(births.size), parents })
     }
   }
 

@@ -14,7 +14,8 @@ pub data Person {
   parents: Parents?,
 }
 
-// Women and men are born in turn, so that a group has as many of each as it can.
+// Women and men are born in turn, so that a group has as many of each as it can. The turns go on
+// from one group to the next, or groups of one person would all be women.
 pub fn sex_by_birth_order(index: Size) -> Sex {
   if index % 2 == 0 { :female } else { :male }
 }
