@@ -1,5 +1,5 @@
 //! How a bad request reaches a caller in Rust.
-use stet_ancestors::stet::{Error, ErrorKind};
+use stet_ancestors::stet::{Error, ErrorKind, Limits};
 use stet_ancestors::{BadSetup, Population, Setup, UnknownPerson};
 
 fn setup(chromosome_lengths: &[usize]) -> Setup {
@@ -27,4 +27,13 @@ fn an_unknown_person_is_refused() {
     let population = Population::new(&setup(&[10])).unwrap();
     assert!(matches!(population.genome(4), Err(Error::Failed(UnknownPerson { id: 4 }))));
     assert_eq!(population.genome(3).unwrap()[0].paternal[0].origin.founder, 3);
+}
+
+#[test]
+fn a_generation_that_passes_a_memory_limit_leaves_the_population_as_it_was() {
+    let mut population = Population::new(&setup(&[1_000_000_000])).unwrap();
+    let limits = Limits::new().memory(8 << 20);
+    let error = limits.run(|| population.breed(&[100_000, 100_000], &[])).unwrap_err();
+    assert!(matches!(error, Error::Call(call) if call.kind == ErrorKind::TooLarge));
+    assert_eq!(population.breed(&[1, 1], &[]).unwrap(), [4, 5]);
 }
