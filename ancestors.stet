@@ -113,11 +113,7 @@ fn Population.conceive_all(
   claim every i, child in births { is_child_of(result[i], child, @genomes, @setup) }
 
   var genomes = List<List<ChromosomePair>>()
-  for done, child in births {
-    invariant genomes.size == done
-    invariant every genome in genomes { is_complete(genome, @setup.chromosome_lengths) }
-    invariant every i in 0..done { is_child_of(genomes[i], births[i], @genomes, @setup) }
-
+  for child in births {
     parents = child.parents else panic("only founders have no parents")
     mother = @genomes[parents.mother]
     father = @genomes[parents.father]

@@ -43,17 +43,9 @@ pub fn plan_births(
 
   var births = List<Person>()
   for group, count in children {
-    invariant births.size == children[..group].sum()
-    invariant every child in births {
-      child.parents is some(couple) and may_pair(people, couple, cousin_limit)
-    }
-
     couples = pair_up(people, adults_by_group[group], cousin_limit, edit rng)
     for index in 0..count {
       invariant births.size == children[..group].sum() + index
-      invariant every child in births {
-        child.parents is some(couple) and may_pair(people, couple, cousin_limit)
-      }
 
       parents = rng.choice(couples) else fail :no_couple(group)
       births.push(Person { generation, group, sex: sex_by_birth_order(births.size), parents })

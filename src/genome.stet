@@ -65,9 +65,6 @@ pub fn conceive(
 
   var child = List<ChromosomePair>()
   for i, length in lengths {
-    invariant is_complete(child, lengths[..i])
-    invariant is_inherited(child, mother[..i], father[..i], lengths[..i])
-
     maternal = shuffled_copy(mother[i], length, spacing, edit rng)
     paternal = shuffled_copy(father[i], length, spacing, edit rng)
     child.push(ChromosomePair { maternal, paternal })

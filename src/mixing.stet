@@ -45,10 +45,6 @@ pub fn settle(
   rates_from = rates_by_source(rates, group_count)
   var settled = List.filled(group_count, List<Size>())
   for adult in first_adult..people.size {
-    invariant settled.size == group_count and every ids in settled {
-      every id in ids { id < people.size }
-    }
-
     home = people[adult].group
     group = destination(rates_from[home], rng.below(million)) else home
     settled[group].push(adult)

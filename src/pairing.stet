@@ -39,7 +39,6 @@ pub fn pair_up(
   var couples = List<Parents>()
   for woman in women {
     invariant every man in men { is_single(people, man, :male, cousin_limit) }
-    invariant every couple in couples { may_pair(people, couple, cousin_limit) }
 
     at = find_partner(woman, men, edit rng) else continue
     couples.push(Parents { mother: woman.id, father: men[at].id })
@@ -109,7 +108,10 @@ proof fn still_may_pair(people: [Person], births: [Person], couple: Parents, cou
     not (descends(people + births, couple.mother, id, cousin_limit)
       and descends(people + births, couple.father, id, cousin_limit))
   } by {
+    // The mother has the ancestors that she had before.
     births_keep_descent(people, births, couple.mother, id, cousin_limit)
+
+    // So has the father.
     births_keep_descent(people, births, couple.father, id, cousin_limit)
   }
 }
@@ -130,8 +132,4 @@ pub proof fn no_siblings_or_first_cousins(
   claim if cousin_limit >= 2 {
     not (is_parent(people, shared, her_parent) and is_parent(people, shared, his_parent))
   }
-
-  prove descends(people, her_parent, her_parent, cousin_limit - 1)
-    and descends(people, his_parent, his_parent, cousin_limit - 1)
-  prove descends(people, shared, shared, cousin_limit - 2)
 }

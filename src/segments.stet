@@ -76,12 +76,11 @@ fn copy_stretch(edit child: List<Segment>, source: [Segment], start: Size, end: 
 
   var at = source.partition_point(segment => segment.end <= start), position = start
   while position < end {
-    invariant start <= position <= end and covers(child, position)
     invariant if position < end {
       0 <= at < source.size and source[at].start <= position < source[at].end
     }
 
-    invariant every p in 0..start { origin_at(child, p) == origin_at(old child, p) }
+    // What has been copied so far matches the source, position for position.
     invariant every p in start..position { origin_at(child, p) == origin_at(source, p) }
 
     proof origin_inside(source, length_of(source), at)

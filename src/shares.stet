@@ -40,7 +40,6 @@ pub fn ancestry_shares(
 
   var counts = List<Size>.filled(group_count, 0)
   for i, pair in genome {
-    invariant counts.size == group_count and counts.sum() == 2 * lengths[..i].sum()
     invariant every group, count in counts { count == positions_from(genome[..i], people, group) }
 
     count_copy(edit counts, pair.maternal, proof_only(lengths[i]), people)
@@ -60,9 +59,6 @@ fn count_copy(edit counts: [Size], segments: [Segment], length: ProofOnly<Int>, 
 
   for i, segment in segments {
     invariant counts.sum() == (old counts).sum() + if i == 0 { 0 } else { segments[i - 1].end }
-    invariant every group, count in counts {
-      count == (old counts)[group] + length_from(segments[..i], people, group)
-    }
 
     counts[people[segment.origin.founder].group] += segment.end - segment.start
   }

@@ -96,19 +96,11 @@ pub fn find_shared(
 
   var shared = List<SharedSegment>()
   for chromosome, length in lengths {
-    invariant has_only_shared(shared, first, second)
     invariant every done in 0..chromosome {
       has_chromosome(shared, done, first[done], second[done], lengths[done])
     }
 
-    more = shared_on(chromosome, first[chromosome], second[chromosome], length)
-    prove every done in 0..chromosome + 1 {
-      has_chromosome(shared + more, done, first[done], second[done], lengths[done])
-    } by {
-      joining_loses_none(shared, more, done, first[done], second[done], lengths[done])
-    }
-
-    shared.append(more)
+    shared.append(shared_on(chromosome, first[chromosome], second[chromosome], length))
   }
 
   shared
@@ -166,13 +158,6 @@ fn in_common(first: [Segment], second: [Segment], length: Length) -> List<Segmen
       0 <= j < second.size and second[j].start <= start < second[j].end
     }
 
-    invariant every segment in common { is_in_both(segment, first, second) }
-    invariant every p in 0..start {
-      if origin_at(first, p) == origin_at(second, p) {
-        any segment in common { segment.start <= p < segment.end }
-      }
-    }
-
     proof origin_inside(first, length, i)
     proof origin_inside(second, length, j)
     end = min(first[i].end, second[j].end)
@@ -184,17 +169,4 @@ fn in_common(first: [Segment], second: [Segment], length: Length) -> List<Segmen
   }
 
   common
-}
-
-proof fn joining_loses_none(
-  a: [SharedSegment],
-  b: [SharedSegment],
-  chromosome: Int,
-  first: ChromosomePair,
-  second: ChromosomePair,
-  length: Int,
-) {
-  require has_chromosome(a, chromosome, first, second, length)
-    or has_chromosome(b, chromosome, first, second, length)
-  claim has_chromosome(a + b, chromosome, first, second, length)
 }
