@@ -190,3 +190,14 @@ test "a family tree has each ancestor once, in order" (seed: u64, generations: F
   expect population.family_tree(youngest, generations)
     == ids.map(id => Relative { id, person: people[id] })
 }
+
+test "a refusal says what was wrong" {
+  expect "{UnknownPerson { id: 9 }}" == "there's no person 9"
+  expect "{CannotBreed.wrong_group_count(2, 3)}"
+    == "there are 2 groups, but children were given for 3"
+  expect "{CannotBreed.no_couple(1)}"
+    == "group 1 has no woman and man who are unrelated enough to pair"
+  expect "{BadMixing.unknown_group(4)}" == "there's no group 4"
+  expect "{BadMixing.rates_too_high(0)}"
+    == "the mixing rates from group 0 add up to more than a million"
+}

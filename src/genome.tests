@@ -61,3 +61,8 @@ test "a parent passes on each copy half of the time, and each chromosome on its 
 
   expect counts.size == 4 and counts.all((_, count) => 890 <= count <= 1110)
 }
+
+test "a chromosome far shorter than the spacing gets no crossover" {
+  var rng = random.new(4)
+  for _ in 0..1000 { expect draw_crossovers(1000, 1 << 56, edit rng) == [] }
+}
