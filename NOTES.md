@@ -12,3 +12,17 @@
 4. **True shares.** A person's ancestry shares are what their segments say, and add up to their whole genome.
 5. **True sharing.** The segments reported for two people are all that they inherited in common, and nothing else.
 6. **Repeatable.** The same inputs and seed give the same population, and a refused request changes nothing.
+
+## Other rules
+- Generations don't overlap. Only the newest one pairs, so a generation with no children ends the population.
+- Women and men are born in turn through each generation, starting with a woman. So a group's numbers of each differ by at most one at birth.
+- Each adult has at most one partner, so there are no half siblings. A couple may have no children.
+- Each woman takes the first suitable man that she finds. Some adults may stay single where a cleverer matching would have paired them.
+- An adult moves at most once, by the rates of the group that they were born in. Their `group` stays that one, and their children get the group where they settled.
+- A group may start with no founders and be settled later. Its ancestry share is always 0.
+- Mixing rates that name the same two groups add up, and a rate from a group to itself means staying. The rates from one group can't add up to more than a million.
+- All chromosomes are autosomes, and nothing mutates. Crossovers are independent, and equally likely everywhere and in both sexes.
+- Neighboring segments of a copy never have the same origin.
+- A person may be compared with themselves. Each copy then matches itself whole, and matches the other wherever both have the same origin.
+- The same request is refused in the same way again, since a refusal doesn't advance the random numbers. Change the numbers of children, the rates or the seed.
+- There has to be a chromosome, each has at least one position, and together they have at most 2^55, so that shares can be counted exactly.

@@ -1,2 +1,84 @@
 # Invented Ancestors, Known Answers
-A library for Rust programs that breeds a fictional population whose true ancestry is known.
+A library for Rust programs that breeds a fictional population, generation by generation, and remembers which founder every position of every chromosome came from. Use it to check an ancestry or relatedness estimator against the truth.
+
+## Build and run
+Build the crate, and then run the sample harness, which prints a toy estimator's answers beside the true shares:
+
+    stet release --lib rust ancestors.stet -o dist/rust
+    cargo run --manifest-path hosts/rust/Cargo.toml
+
+In your own Cargo.toml, add `stet_ancestors = { path = "dist/rust" }`, with the path to that folder. This is hosts/rust/examples/quick_start.rs:
+
+```rust
+use stet_ancestors::{MixingRate, Population, Setup};
+
+fn main() -> Result<(), Box<dyn std::error::Error>> {
+    let mut population = Population::new(&Setup {
+        founders: vec![40, 40],
+        chromosome_lengths: vec![250_000_000, 120_000_000],
+        cousin_limit: 2, // Second cousins may pair, but nobody closer.
+        seed: 3,
+        crossover_spacing: 100_000_000,
+    })?;
+
+    // In each generation, a fifth of group 0's adults move to group 1.
+    let mixing = [MixingRate { from: 0, to: 1, per_million: 200_000 }];
+    let mut children = Vec::new();
+    for _ in 0..4 {
+        children = population.breed(&[40, 40], &mixing)?;
+    }
+
+    let (ann, bo) = (children[78], children[79]);
+    println!("{:.3} from group 0", population.ancestry(ann)?[0].fraction);
+    println!("{} people in her tree", population.family_tree(ann, 4)?.len());
+    println!("{} segments shared", population.shared_segments(ann, bo)?.len());
+    Ok(())
+}
+```
+```text
+0.492 from group 0
+31 people in her tree
+11 segments shared
+```
+
+## The calls
+| Call | What it does |
+|-|-|
+| `Population::new(&setup)` | Creates the founders. People, groups and chromosomes are all numbered from 0. |
+| `breed(&children, &mixing)` | Breeds one generation, with that many children in each group, and returns their ids. Sizes and rates may differ each time, as for a bottleneck or a single wave of migration. |
+| `people()` | The whole pedigree: everyone's generation, group, sex and parents. |
+| `family_tree(id, generations)` | One person and their ancestors. |
+| `genome(id)` | The segments of both copies of each chromosome. A segment runs from `start` up to but not including `end`, and its origin is one of a founder's two copies. |
+| `ancestry(id)` | The share from each founding group, as an exact count of positions and as a fraction. |
+| `shared_segments(a, b)` | Where a copy of one person's and a copy of the other's have the same origin. A shared stretch that changes origin partway comes as several segments that touch, so join those before you compare lengths with a detector's. |
+
+In each generation, adults first move between groups. A mixing rate is an adult's chance of moving, in parts per million. Then each group's women and men pair at random, and each child goes to a random couple. With a `cousin_limit` of n, partners have no ancestor in common within n generations: 0 allows siblings, 1 first cousins, and 2 second cousins. If a group is to have children and has no such couple, `breed` fails with `NoCouple` and changes nothing. [NOTES.md](NOTES.md) has the finer rules.
+
+## Size
+Everyone's segments stay in memory, at 32 bytes each, and later generations have more of them. These were measured with the 22 human autosomes, on one core:
+
+| People in each generation | Generations | Time to breed | Memory |
+|-:|-:|-:|-:|
+| 2,000 | 10 | 0.7 s | 0.3 GB |
+| 10,000 | 20 | 7 s | 5 GB |
+| 200 | 200 | 6 s | 6.6 GB |
+
+At 10,000 people, one person's shares or one pair's segments took under 0.1 ms. Pairing slows down when nearly everyone is too closely related, since each woman then tries each man: 10,000 people with no relatives allowed at all took a minute to run out of couples. To get an error and keep the population when a generation won't fit in memory, call `breed` inside the crate's `stet::Limits::new().memory(bytes).run(…)`.
+
+## What's proved
+These hold for every setup, seed and series of calls. They're about calls that return, and don't rule out a panic, which Rust would get as an error.
+- **Coverage.** Everyone's segments cover each chromosome copy exactly, without gaps or overlaps.
+- **Inheritance.** Each position of a child's maternal copy has the origin that one of the mother's two copies has at that position, and likewise for the father.
+- **Relatives.** Every child's parents are a woman and a man with no ancestor in common within the limit.
+- **True shares.** A share's count of positions is the total length of the person's segments from that group's founders, and the counts add up to the whole genome.
+- **True sharing.** Both people have each segment that's reported as shared, and every position where their origins agree is reported.
+- **Family trees** hold the person and their ancestors within the given generations, and nobody else.
+- A refused generation changes nothing. One that succeeds adds the total number of children asked for, and changes nobody who was already born.
+
+## What's only tested
+- That copies really are shuffled: crossovers come at the given spacing, either copy is as likely to be passed on, and siblings share half on average.
+- That founders get their own labels and groups, that children are born in the groups asked for, and that parents come from the generation before.
+- That adults move at the mixing rates, that nobody has two partners, and that a group is refused only if it has no possible couple.
+- The shares' fractions, the order of results, and that nothing in them is repeated or split needlessly.
+- That a seed gives the same population each time.
+- The Rust harness, and the passing of values to and from Rust. Its tests check coverage, inheritance and the limit again on 22,000 human-sized genomes.

@@ -5,3 +5,10 @@ set -eu
 stet build --lib rust ancestors.stet -o dist/rust
 cargo test --offline --quiet --manifest-path hosts/rust/Cargo.toml
 cargo run --offline --quiet --manifest-path hosts/rust/Cargo.toml
+
+# Laboratories keep their seeds, so a change to what a seed gives shouldn't go unnoticed.
+printed=$(cargo run --offline --quiet --manifest-path hosts/rust/Cargo.toml --example quick_start)
+echo "$printed"
+test "$printed" = "0.492 from group 0
+31 people in her tree
+11 segments shared"
