@@ -5,6 +5,7 @@ import ./src/genome { ChromosomePair, conceive, founder_genome, is_complete, is_
 import ./src/mixing { BadMixing, MixingRate, settle }
 import ./src/pairing { births_keep_limit, keeps_limit }
 import ./src/pedigree { Person, descends, lineage, sex_by_birth_order }
+import ./src/room { move_into, room_for }
 import ./src/setup { BadSetup, Setup }
 import ./src/shares { Share, ancestry_shares, positions_from }
 import ./src/sharing { SharedSegment, find_shared, has_all_shared, has_only_shared }
@@ -27,6 +28,8 @@ pub type Population {
   // The newest generation's number and its first id. Its people are the adults of the next.
   generation: Size = 0,
   first_adult: Size = 0,
+  // `people` and `genomes` can each grow to this size without allocating.
+  capacity: Size = 0,
 }
   claim @genomes.size == @people.size
   // **Coverage.**
@@ -97,6 +100,19 @@ export fn Population.breed(edit self, children: [Size], mixing: [MixingRate]) ->
 
   first_child = @people.size
   ids = List.filled_by(births.size, index => Size(first_child + index))
+
+  // A host loses the whole population if a memory limit is reached after the first write to it. So
+  // everything is allocated before that, and in this function, since a call that edits is a write.
+  total = first_child + births.size
+  if total > @capacity {
+    capacity: Size = max(total, 2 * @capacity)
+    people_room = room_for<Person>(capacity)
+    genomes_room = room_for<List<ChromosomePair>>(capacity)
+    move_into(edit @people, people_room)
+    move_into(edit @genomes, genomes_room)
+    @capacity = capacity
+  }
+
   @people.append(births)
   @genomes.append(genomes)
   (@generation, @first_adult) = (generation, first_child)

@@ -37,3 +37,29 @@ fn a_generation_that_passes_a_memory_limit_leaves_the_population_as_it_was() {
     assert!(matches!(error, Error::Call(call) if call.kind == ErrorKind::TooLarge));
     assert_eq!(population.breed(&[1, 1], &[]).unwrap(), [4, 5]);
 }
+
+#[test]
+fn the_population_is_kept_wherever_the_memory_runs_out() {
+    // The limit rises in small steps until the generation fits, so that it's reached at each stage.
+    // With one short chromosome, the last stage takes a large part of the memory.
+    let setup = Setup { cousin_limit: 0, ..setup(&[1000]) };
+    let mut limited = Population::new(&setup).unwrap();
+    let mut direct = Population::new(&setup).unwrap();
+    for children in [[1500, 1500], [15_000, 15_000]] {
+        let before = limited.people().unwrap();
+        let mut bytes = 0;
+        let ids = loop {
+            bytes += 16 * children[0];
+            match Limits::new().memory(bytes as _).run(|| limited.breed(&children, &[])) {
+                Ok(ids) => break ids,
+                Err(Error::Call(call)) if call.kind == ErrorKind::TooLarge => {}
+                Err(error) => panic!("{error}"),
+            }
+            assert!(limited.people().is_ok_and(|people| people == before), "lost at {bytes} bytes");
+        };
+
+        assert!(bytes > 16 * children[0], "the limit was never reached");
+        assert_eq!(ids, direct.breed(&children, &[]).unwrap());
+        assert_eq!(limited.genome(ids[0]).unwrap(), direct.genome(ids[0]).unwrap());
+    }
+}
