@@ -1,0 +1,91 @@
+// Tests what's left to chance, through the calls that a laboratory makes. The modules' own tests
+// can't tell whether `breed` gives them the right settings and random numbers. Each bound is about
+// four standard deviations from the mean.
+import ./ancestors { Population }
+import ./src/genome { ChromosomePair, Length }
+import ./src/pedigree { Parents }
+import ./src/plain { spell_out }
+import ./src/segments { Segment, Side }
+import ./src/setup { Setup }
+
+// Nobody pairs with a relative in the first three generations. So each parent's two copies differ
+// at every position, and every crossover shows.
+fn outbred(chromosome_lengths: [Length], crossover_spacing: Length, seed: u64 = 1) -> Population {
+  Population.new(Setup {
+    founders: [60],
+    chromosome_lengths,
+    cousin_limit: 2,
+    seed,
+    crossover_spacing,
+  })
+}
+
+fn parents_of(population: Population, id: Size) -> Parents {
+  population.family_tree(id, 0)[0].person.parents else panic("a child has parents")
+}
+
+// Returns which of the parent's copies each position came from.
+fn sources(passed_on: [Segment], parent: ChromosomePair) -> List<Side> {
+  origins = spell_out(passed_on)
+  maternal = spell_out(parent.maternal)
+  List.filled_by(origins.size, at => if origins[at] == maternal[at] {
+    :maternal
+  } else {
+    :paternal
+  })
+}
+
+// Returns the sources of the copy from each child's mother, and then of the one from their father.
+fn shuffles(population: Population, children: [Size], chromosome: Size) -> List<List<Side>> {
+  var found = List<List<Side>>()
+  for id in children {
+    Parents { mother, father } = parents_of(population, id)
+    pair = population.genome(id)[chromosome]
+    found.push(sources(pair.maternal, population.genome(mother)[chromosome]))
+    found.push(sources(pair.paternal, population.genome(father)[chromosome]))
+  }
+
+  found
+}
+
+fn crossover_count(shuffle: [Side]) -> Int { shuffle.chunks_by(side => side).size - 1 }
+
+test "with a spacing of 1, every copy changes source at every position" (seed: u64) {
+  var population = outbred([6, 3], 1, seed)
+  for _ in 0..3 {
+    children = population.breed([30], [])
+    expect shuffles(population, children, 0).all(shuffle => crossover_count(shuffle) == 5)
+    expect shuffles(population, children, 1).all(shuffle => crossover_count(shuffle) == 2)
+  }
+}
+
+test "crossovers come at the setup's spacing, in every generation and on every chromosome" {
+  spacing = each(3, 20)
+  var population = outbred([4 * spacing + 1, spacing + 1], spacing)
+  for _ in 0..3 {
+    // That's 400 copies of each chromosome, with 4 crossovers in the first and 1 in the second.
+    children = population.breed([200], [])
+    expect 1440 <= shuffles(population, children, 0).sum(crossover_count) <= 1760
+    expect 320 <= shuffles(population, children, 1).sum(crossover_count) <= 480
+  }
+}
+
+test "mothers and fathers both keep to a spacing that's far from the default" {
+  spacing = each(1000, 1 << 50)
+  var population = outbred([5 * spacing], spacing)
+  pairs = population.breed([500], []).map(id => population.genome(id)[0])
+
+  // A founder's copies are whole, so each segment after a child's first follows a crossover.
+  expect 2300 <= pairs.sum(pair => pair.maternal.size - 1) <= 2700
+  expect 2300 <= pairs.sum(pair => pair.paternal.size - 1) <= 2700
+}
+
+test "crossovers are independent of each other, and of the other parent's" {
+  // With a spacing of 2, each position's source is a toss of a coin. A child has 6 of those.
+  var population = outbred([3], 2), counts = Map<List<Side>, Int>()
+  for id in population.breed([6400], []) {
+    counts.increment(shuffles(population, [id], 0).flatten())
+  }
+
+  expect counts.size == 64 and counts.all((_, count) => 60 <= count <= 140)
+}
