@@ -89,3 +89,45 @@ test "crossovers are independent of each other, and of the other parent's" {
 
   expect counts.size == 64 and counts.all((_, count) => 60 <= count <= 140)
 }
+
+// Returns each child's parents, counted from the first adult, so that generations can be compared.
+fn family_shape(population: Population, children: [Size], first_adult: Size) -> List<(Int, Int)> {
+  children.map(id => {
+    Parents { mother, father } = parents_of(population, id)
+    (mother - first_adult, father - first_adult)
+  })
+}
+
+// Laboratories number their runs, so one seed's generation mustn't come again under the next seed.
+// The last two seeds differ from the first only in their high bits.
+const seeds: List<u64> = [0, 1, 2, 3, 1 << 32, 1 << 63]
+
+test "no two generations pair alike, under one seed or under several" {
+  var shapes = Set<List<(Int, Int)>>()
+  for seed in seeds {
+    // With no limit on relatives and a constant size, only chance makes the generations differ.
+    var population =
+      Population.new(Setup { founders: [30], chromosome_lengths: [1], cousin_limit: 0, seed })
+    for generation in 0..20 {
+      children = population.breed([30], [])
+      shapes.add(family_shape(population, children, 30 * generation))
+    }
+  }
+
+  expect shapes.size == seeds.size * 20
+}
+
+test "no two copies are shuffled alike, in any child, generation or run" {
+  // Each of these is one of 2^64 patterns.
+  var patterns = Set<List<Side>>()
+  for seed in seeds {
+    var population = outbred([64, 64], 2, seed)
+    for _ in 0..3 {
+      children = population.breed([30], [])
+      for chromosome in 0..2 { patterns.extend(shuffles(population, children, chromosome)) }
+    }
+  }
+
+  // Each generation has 30 children, with 2 copies of 2 chromosomes.
+  expect patterns.size == seeds.size * 3 * 30 * 2 * 2
+}
