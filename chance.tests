@@ -3,6 +3,7 @@
 // four standard deviations from the mean.
 import ./ancestors { Population }
 import ./src/genome { ChromosomePair, Length }
+import ./src/mixing { MixingRate }
 import ./src/pedigree { Parents }
 import ./src/plain { spell_out }
 import ./src/segments { Segment, Side }
@@ -18,6 +19,11 @@ fn outbred(chromosome_lengths: [Length], crossover_spacing: Length, seed: u64 = 
     seed,
     crossover_spacing,
   })
+}
+
+// Anyone may pair, and there's next to nothing to inherit.
+fn unrestricted(founders: [Size], seed: u64 = 1) -> Population {
+  Population.new(Setup { founders, chromosome_lengths: [1], cousin_limit: 0, seed })
 }
 
 fn parents_of(population: Population, id: Size) -> Parents {
@@ -106,8 +112,7 @@ test "no two generations pair alike, under one seed or under several" {
   var shapes = Set<List<(Int, Int)>>()
   for seed in seeds {
     // With no limit on relatives and a constant size, only chance makes the generations differ.
-    var population =
-      Population.new(Setup { founders: [30], chromosome_lengths: [1], cousin_limit: 0, seed })
+    var population = unrestricted([30], seed)
     for generation in 0..20 {
       children = population.breed([30], [])
       shapes.add(family_shape(population, children, 30 * generation))
@@ -130,4 +135,50 @@ test "no two copies are shuffled alike, in any child, generation or run" {
 
   // Each generation has 30 children, with 2 copies of 2 chromosomes.
   expect patterns.size == seeds.size * 3 * 30 * 2 * 2
+}
+
+// Returns how many of these children each mother has. Nobody has two partners.
+fn family_sizes(population: Population, children: [Size]) -> List<Int> {
+  var sizes = Map<Size, Int>()
+  for id in children { sizes.increment(parents_of(population, id).mother) }
+  sizes.values()
+}
+
+test "each of a group's couples is as likely to get a child" {
+  var population = unrestricted([20, 8])
+  children = population.breed([4000, 1600], [])
+
+  // That's 400 children for each couple, on average.
+  for (born, couples) in [(children[..4000], 10), (children[4000..], 4)] {
+    sizes = family_sizes(population, born)
+    expect sizes.size == couples and sizes.all(size => 325 <= size <= 475)
+  }
+}
+
+test "each child's couple is drawn afresh, so families vary in size" {
+  var population = unrestricted([2000])
+  children = population.breed([2000], [])
+  sizes = family_sizes(population, children)
+
+  // Sizes follow a Poisson distribution with a mean of 2. Of the 1000 couples, about 135 have no
+  // children, 271 have one, and 53 have five or more.
+  expect 99 <= 1000 - sizes.size <= 171
+  expect 216 <= sizes.count(size => size == 1) <= 326
+  expect 30 <= sizes.count(size => size >= 5) <= 76
+}
+
+test "adults move at the given rate, and other ones move in each generation" {
+  var population = unrestricted([800, 0]), movers = List<Set<Int>>()
+  for generation in 0..2 {
+    // In a trial, a quarter move to the empty group, and have so many children that nearly every
+    // couple has one. About 11 of the 200 find no partner.
+    var trial = copy population
+    children = trial.breed([0, 1000], [MixingRate { from: 0, to: 1, per_million: 250_000 }])
+    shape = family_shape(trial, children, 800 * generation)
+    movers.push(Set.of(shape.flat_map(((mother, father)) => [mother, father])))
+    _ = population.breed([800, 0], [])
+  }
+
+  expect movers.all(moved => 130 <= moved.size <= 245)
+  expect 18 <= movers[0].intersection(movers[1]).size <= 72
 }
