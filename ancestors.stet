@@ -1,10 +1,12 @@
 // Breeds a fictional population whose true ancestry is known.
 import random
 import ./src/births { CannotBreed, plan_births }
-import ./src/genome { ChromosomePair, conceive, founder_genome, is_complete, is_inherited }
+import ./src/genome {
+  ChromosomePair, conceive, founder_genome, has_own_labels, is_complete, is_inherited,
+}
 import ./src/mixing { BadMixing, MixingRate, settle }
 import ./src/pairing { births_keep_limit, keeps_limit }
-import ./src/pedigree { Person, descends, lineage, sex_by_birth_order }
+import ./src/pedigree { Person, descends, founders_of, is_generation, lineage }
 import ./src/room { move_into, room_for }
 import ./src/setup { BadSetup, Setup }
 import ./src/shares { Share, ancestry_shares, positions_from }
@@ -36,9 +38,21 @@ pub type Population {
   claim every genome in @genomes { is_complete(genome, @setup.chromosome_lengths) }
   // **Inheritance.**
   claim every id, person in @people { is_child_of(@genomes[id], person, @genomes, @setup) }
+  // **Founders.** They come first, in the setup's groups, and their copies carry their own labels.
+  claim starts_with_founders(@people, @setup.founders)
+  claim every id, person in @people {
+    if person.parents is none { has_own_labels(@genomes[id], id) }
+  }
   // **Relatives.**
   claim keeps_limit(@people, @setup.cousin_limit)
   claim every method { @setup == old @setup }
+
+// The first people are the founding groups, and they alone have no parents.
+spec fn starts_with_founders(people: [Person], sizes: [Size]) -> Bool {
+  0 <= sizes.sum() <= people.size
+    and is_generation(people[..sizes.sum()], 0, sizes)
+    and every id, person in people { (person.parents is none) == (id < sizes.sum()) }
+}
 
 // If the person has parents, `genome` is inherited from theirs.
 spec fn is_child_of(
@@ -60,17 +74,14 @@ spec fn is_child_of(
 
 // Creates the founders, who are generation 0, one group after another.
 export fn Population.new(setup: Setup) -> Population fails BadSetup {
-  claim if succeeds { result.setup == setup }
-
-  setup.validate()
-  var people = List<Person>()
-  for group, count in setup.founders {
-    for _ in 0..count {
-      sex = sex_by_birth_order(people.size)
-      people.push(Person { generation: 0, group, sex, parents: none })
-    }
+  claim succeeds
+    == (setup.chromosome_lengths.size > 0 and setup.chromosome_lengths.sum() <= 1 << 55)
+  claim if succeeds {
+    result.setup == setup and result.people.size == setup.founders.sum()
   }
 
+  setup.validate()
+  people = founders_of(setup.founders)
   genomes = List.filled_by(people.size, id => founder_genome(id, setup.chromosome_lengths))
   Population { setup, people, genomes }
 }

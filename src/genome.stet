@@ -41,9 +41,21 @@ pub spec fn is_inherited(
     }
 }
 
+// Each copy is one segment, which is labeled with this founder and with that copy's own side.
+pub spec fn has_own_labels(genome: [ChromosomePair], founder: Int) -> Bool {
+  every pair in genome {
+    is_labeled(pair.maternal, founder, :maternal) and is_labeled(pair.paternal, founder, :paternal)
+  }
+}
+
+spec fn is_labeled(segments: [Segment], founder: Int, side: Side) -> Bool {
+  segments.size == 1 and segments[0].origin.founder == founder and segments[0].origin.side == side
+}
+
 // Returns a founder's genome, in which each copy is one segment that's labeled with that copy.
 pub fn founder_genome(founder: Size, lengths: [Length]) -> List<ChromosomePair> {
   claim is_complete(result, lengths)
+  claim has_own_labels(result, founder)
 
   lengths.map(length => ChromosomePair {
     maternal: [Segment { start: 0, end: length, origin: Origin { founder, side: :maternal } }],

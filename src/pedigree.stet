@@ -20,6 +20,35 @@ pub fn sex_by_birth_order(index: Size) -> Sex {
   if index % 2 == 0 { :female } else { :male }
 }
 
+// The people are one whole generation. They come group by group, with `sizes[group]` in each, and
+// they're women and men in turn.
+pub spec fn is_generation(people: [Person], generation: Int, sizes: [Size]) -> Bool {
+  people.size == sizes.sum() and every index, person in people {
+    person.generation == generation
+      and (person.sex == :female) == (index % 2 == 0)
+      and person.group < sizes.size
+      and sizes[..person.group].sum() <= index < sizes[..person.group + 1].sum()
+  }
+}
+
+// Returns generation 0, with this many people in each group.
+pub fn founders_of(sizes: [Size]) -> List<Person> {
+  claim is_generation(result, 0, sizes)
+  claim every person in result { person.parents is none }
+
+  var people = List<Person>()
+  for group, count in sizes {
+    for index in 0..count {
+      invariant people.size == sizes[..group].sum() + index
+
+      sex = sex_by_birth_order(people.size)
+      people.push(Person { generation: 0, group, sex, parents: none })
+    }
+  }
+
+  people
+}
+
 // `ancestor` is `person`, or is at most this many generations above them.
 pub spec fn descends(people: [Person], person: Int, ancestor: Int, generations: Int) -> Bool {
   decreases generations
