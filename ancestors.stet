@@ -6,7 +6,9 @@ import ./src/genome {
 }
 import ./src/mixing { BadMixing, MixingRate, settle }
 import ./src/pairing { births_keep_limit, keeps_limit }
-import ./src/pedigree { Person, descends, founders_of, is_generation, lineage }
+import ./src/pedigree {
+  Person, descends, founders_of, has_separate_generations, is_generation, lineage,
+}
 import ./src/room { move_into, room_for }
 import ./src/setup { BadSetup, Setup }
 import ./src/shares { Share, ancestry_shares, positions_from }
@@ -42,6 +44,15 @@ pub type Population {
   claim starts_with_founders(@people, @setup.founders)
   claim every id, person in @people {
     if person.parents is none { has_own_labels(@genomes[id], id) }
+  }
+  // **Generations.** They don't overlap, and the adults are exactly the newest one.
+  claim has_separate_generations(@people)
+  claim @first_adult <= @people.size and every id, person in @people {
+    if id < @first_adult {
+      person.generation < @generation
+    } else {
+      person.generation == @generation
+    }
   }
   // **Relatives.**
   claim keeps_limit(@people, @setup.cousin_limit)
@@ -94,8 +105,23 @@ export fn Population.breed(edit self, children: [Size], mixing: [MixingRate]) ->
   // **Repeatable.** A refusal changes nothing, and a success changes nobody who was born already.
   claim if fails { identical(self, old self) }
   claim (old @people).is_prefix_of(@people) and (old @genomes).is_prefix_of(@genomes)
-  claim if succeeds { @people.size == old @people.size + children.sum() }
-  claim every child in @people[old @people.size..] { child.parents is not none }
+
+  // **Generations.** The children are the next one, and each group gets the number asked for.
+  spec first = (old @people).size
+  claim if succeeds { @generation == old @generation + 1 }
+  claim if succeeds { is_generation(@people[first..], @generation, children) }
+  claim if succeeds {
+    every group, count in children {
+      @people[first..].count(child => child.group == group) == count
+    }
+  }
+
+  claim if succeeds { result == range_list(first, @people.size) }
+  claim every child in @people[first..] {
+    child.parents is some(couple)
+      and couple.mother >= old @first_adult
+      and couple.father >= old @first_adult
+  }
 
   group_count = @setup.founders.size
   if children.size != group_count { fail :wrong_group_count(group_count, children.size) }

@@ -1,7 +1,7 @@
 // Decides who is born in the next generation, and to whom.
 import random { Rng }
 import ./pairing { may_pair, pair_up }
-import ./pedigree { Person, sex_by_birth_order }
+import ./pedigree { Person, is_generation, sex_by_birth_order }
 
 // Why a generation wasn't bred.
 pub type CannotBreed =
@@ -34,10 +34,17 @@ pub fn plan_births(
     every id in adults { id < people.size }
   }
 
-  claim if succeeds { result.size == children.sum() }
+  claim if succeeds { is_generation(result, generation, children) }
+  claim if succeeds {
+    every group, count in children { result.count(child => child.group == group) == count }
+  }
+
   claim if succeeds {
     every child in result {
-      child.parents is some(couple) and may_pair(people, couple, cousin_limit)
+      child.parents is some(couple)
+        and may_pair(people, couple, cousin_limit)
+        and adults_by_group[child.group].has(couple.mother)
+        and adults_by_group[child.group].has(couple.father)
     }
   }
 
@@ -46,6 +53,10 @@ pub fn plan_births(
     couples = pair_up(people, adults_by_group[group], cousin_limit, edit rng)
     for index in 0..count {
       invariant births.size == children[..group].sum() + index
+      invariant every other, wanted in children {
+        births.count(child => child.group == other)
+          == if other < group { wanted } else if other == group { index } else { 0 }
+      }
 
       parents = rng.choice(couples) else fail :no_couple(group)
       births.push(Person { generation, group, sex: sex_by_birth_order(births.size), parents })

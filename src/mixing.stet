@@ -38,7 +38,7 @@ pub fn settle(
   claim if succeeds { result.size == group_count }
   claim if succeeds {
     every ids in result {
-      every id in ids { id < people.size }
+      every id in ids { first_adult <= id < people.size }
     }
   }
 

@@ -33,12 +33,15 @@ pub fn pair_up(
 ) -> List<Parents> {
   proved require every id in adults { id < people.size }
   claim every couple in result { may_pair(people, couple, cousin_limit) }
+  claim every couple in result { adults.has(couple.mother) and adults.has(couple.father) }
 
   women = shuffled_singles(people, adults, :female, cousin_limit, edit rng)
   var men = shuffled_singles(people, adults, :male, cousin_limit, edit rng)
   var couples = List<Parents>()
   for woman in women {
-    invariant every man in men { is_single(people, man, :male, cousin_limit) }
+    invariant every man in men {
+      is_single(people, man, :male, cousin_limit) and adults.has(man.id)
+    }
 
     at = find_partner(woman, men, edit rng) else continue
     couples.push(Parents { mother: woman.id, father: men[at].id })
@@ -62,7 +65,9 @@ fn shuffled_singles(
   edit rng: Rng,
 ) -> List<Single> {
   proved require every id in adults { id < people.size }
-  claim every single in result { is_single(people, single, sex, cousin_limit) }
+  claim every single in result {
+    is_single(people, single, sex, cousin_limit) and adults.has(single.id)
+  }
 
   var ids = adults.filter(id => people[id].sex == sex)
   rng.shuffle(edit ids)

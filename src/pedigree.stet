@@ -31,6 +31,20 @@ pub spec fn is_generation(people: [Person], generation: Int, sizes: [Size]) -> B
   }
 }
 
+// Everyone's parents are of the generation just before their own.
+pub spec fn has_separate_generations(people: [Person]) -> Bool {
+  every person in people {
+    if person.parents is some(parents) {
+      is_of_generation(people, parents.mother, person.generation - 1)
+        and is_of_generation(people, parents.father, person.generation - 1)
+    }
+  }
+}
+
+pub spec fn is_of_generation(people: [Person], id: Int, generation: Int) -> Bool {
+  0 <= id < people.size and people[id].generation == generation
+}
+
 // Returns generation 0, with this many people in each group.
 pub fn founders_of(sizes: [Size]) -> List<Person> {
   claim is_generation(result, 0, sizes)
