@@ -3,6 +3,7 @@ import random
 import ./src/births { CannotBreed, plan_births }
 import ./src/genome {
   ChromosomePair, conceive, founder_genome, has_own_labels, is_complete, is_inherited,
+  names_founder, no_new_founder,
 }
 import ./src/mixing { BadMixing, MixingRate, settle }
 import ./src/pairing { births_keep_limit, keeps_limit }
@@ -63,6 +64,14 @@ spec fn starts_with_founders(people: [Person], sizes: [Size]) -> Bool {
   0 <= sizes.sum() <= people.size
     and is_generation(people[..sizes.sum()], 0, sizes)
     and every id, person in people { (person.parents is none) == (id < sizes.sum()) }
+}
+
+// `founder` has no parents, and is this person or one of their ancestors.
+spec fn is_founding_ancestor(people: [Person], id: Int, founder: Int) -> Bool {
+  0 <= id < people.size
+    and 0 <= founder < people.size
+    and people[founder].parents is none
+    and descends(people, id, founder, people[id].generation)
 }
 
 // If the person has parents, `genome` is inherited from theirs.
@@ -209,7 +218,15 @@ export fn Population.family_tree(self, id: Size, generations: Size) -> List<Rela
 export fn Population.genome(self, id: Size) -> List<ChromosomePair> fails UnknownPerson {
   claim if id < @people.size { succeeds and result == @genomes[id] } else { fails }
 
+  // **Origins.**
+  claim if succeeds {
+    every founder: Size {
+      if names_founder(result, founder) { is_founding_ancestor(@people, id, founder) }
+    }
+  }
+
   @check_id(id)
+  proof origins_are_ancestors(self, id)
   @genomes[id]
 }
 
@@ -250,4 +267,35 @@ export fn Population.shared_segments(self, first: Size, second: Size) -> List<Sh
 
 fn Population.check_id(self, id: Size) fails UnknownPerson {
   if id >= @people.size { fail UnknownPerson { id } }
+}
+
+// **Origins.** Each of a person's segments names a founder, and one whom they descend from.
+proof fn origins_are_ancestors(population: Population, id: Size) {
+  require id < population.people.size
+  claim every founder: Size {
+    if names_founder(population.genomes[id], founder) {
+      is_founding_ancestor(population.people, id, founder)
+    }
+  }
+
+  decreases population.people[id].generation
+
+  if population.people[id].parents is some(parents) {
+    origins_are_ancestors(population, parents.mother)
+    origins_are_ancestors(population, parents.father)
+    genomes = population.genomes
+    prove every founder: Size {
+      if names_founder(genomes[id], founder) {
+        is_founding_ancestor(population.people, id, founder)
+      }
+    } by {
+      no_new_founder(
+        genomes[id],
+        genomes[parents.mother],
+        genomes[parents.father],
+        population.setup.chromosome_lengths,
+        founder,
+      )
+    }
+  }
 }

@@ -1,6 +1,8 @@
 // A person's chromosomes, and how a child gets theirs.
 import random { Rng }
-import ./segments { Origin, Segment, Side, are_crossovers, covers, is_mosaic, recombine }
+import ./segments {
+  Origin, Segment, Side, are_crossovers, covers, is_mosaic, no_new_origin, recombine,
+}
 
 // A number of positions, such as base pairs.
 pub type Length = Size where it >= 1
@@ -50,6 +52,14 @@ pub spec fn has_own_labels(genome: [ChromosomePair], founder: Int) -> Bool {
 
 spec fn is_labeled(segments: [Segment], founder: Int, side: Side) -> Bool {
   segments.size == 1 and segments[0].origin.founder == founder and segments[0].origin.side == side
+}
+
+// The founder is named by some segment of the genome.
+pub spec fn names_founder(genome: [ChromosomePair], founder: Int) -> Bool {
+  any pair in genome {
+    (any segment in pair.maternal { segment.origin.founder == founder })
+      or any segment in pair.paternal { segment.origin.founder == founder }
+  }
 }
 
 // Returns a founder's genome, in which each copy is one segment that's labeled with that copy.
@@ -121,5 +131,30 @@ fn draw_crossovers(length: Length, spacing: Length, edit rng: Rng) -> List<Size>
 
     position += skipped + 1
     crossovers.push(position)
+  }
+}
+
+// A child's segments name no founder whom the parents' don't.
+pub proof fn no_new_founder(
+  child: [ChromosomePair],
+  mother: [ChromosomePair],
+  father: [ChromosomePair],
+  lengths: [Length],
+  founder: Int,
+) {
+  require is_complete(child, lengths), is_inherited(child, mother, father, lengths)
+  require names_founder(child, founder)
+  claim names_founder(mother, founder) or names_founder(father, founder)
+
+  prove every i, pair in child {
+    (if pair.maternal.any(segment => segment.origin.founder == founder) {
+      names_founder(mother, founder)
+    })
+      and (if pair.paternal.any(segment => segment.origin.founder == founder) {
+        names_founder(father, founder)
+      })
+  } by {
+    no_new_origin(pair.maternal, mother[i].maternal, mother[i].paternal, lengths[i])
+    no_new_origin(pair.paternal, father[i].maternal, father[i].paternal, lengths[i])
   }
 }

@@ -20,9 +20,15 @@ pub spec fn covers(segments: [Segment], length: Int) -> Bool {
 
 // The origin of the segment that holds this position.
 pub spec fn origin_at(segments: [Segment], position: Int) -> Origin? {
+  claim if result is some(origin) { has_origin(segments, origin) }
+
   last = segments.last() else return none
   if last.start <= position < last.end { return last.origin }
   origin_at(segments[..segments.size - 1], position)
+}
+
+spec fn has_origin(segments: [Segment], origin: Origin) -> Bool {
+  any segment in segments { segment.origin == origin }
 }
 
 // Each position of `child` has the origin that `first` or `second` has at that same position.
@@ -118,6 +124,21 @@ pub proof fn origin_inside(segments: [Segment], length: Int, at: Int) {
 
   last = segments.size - 1
   if at < last { origin_inside(segments[..last], segments[last].start, at) }
+}
+
+// Each segment of a mosaic has an origin that one of the two copies has.
+pub proof fn no_new_origin(child: [Segment], first: [Segment], second: [Segment], length: Int) {
+  require covers(child, length), is_mosaic(child, first, second, length)
+  claim every segment in child {
+    has_origin(first, segment.origin) or has_origin(second, segment.origin)
+  }
+
+  prove every at, segment in child {
+    has_origin(first, segment.origin) or has_origin(second, segment.origin)
+  } by {
+    origin_inside(child, length, at)
+    prove origin_at(child, segment.start) == segment.origin
+  }
 }
 
 // **Coverage,** as the harm that it rules out: no position is in two segments, or in none.
