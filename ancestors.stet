@@ -13,7 +13,10 @@ import ./src/pedigree {
 import ./src/room { move_into, room_for }
 import ./src/setup { BadSetup, Setup }
 import ./src/shares { Share, ancestry_shares, positions_from }
-import ./src/sharing { SharedSegment, find_shared, has_all_shared, has_only_shared }
+import ./src/sharing {
+  SharedSegment, find_shared, has_all_shared, has_no_repeats, has_only_shared, matching_positions,
+  total_length,
+}
 
 // Nobody has this id.
 pub data UnknownPerson { id: Size }
@@ -258,6 +261,13 @@ export fn Population.shared_segments(self, first: Size, second: Size) -> List<Sh
   claim if succeeds {
     has_only_shared(result, @genomes[first], @genomes[second])
       and has_all_shared(result, @genomes[first], @genomes[second], @setup.chromosome_lengths)
+  }
+
+  // No position is reported twice, so the lengths add up to the true amount that's shared.
+  claim if succeeds { has_no_repeats(result) }
+  claim if succeeds {
+    total_length(result)
+      == matching_positions(@genomes[first], @genomes[second], @setup.chromosome_lengths)
   }
 
   @check_id(first)
