@@ -5,7 +5,7 @@ import ./src/genome {
   ChromosomePair, conceive, founder_genome, has_own_labels, is_complete, is_inherited,
   names_founder, no_new_founder,
 }
-import ./src/mixing { BadMixing, MixingRate, settle }
+import ./src/mixing { BadMixing, MixingRate, are_valid_rates, may_settle, settle }
 import ./src/pairing { births_keep_limit, keeps_limit }
 import ./src/pedigree {
   Person, descends, founders_of, has_separate_generations, is_generation, lineage,
@@ -134,6 +134,17 @@ export fn Population.breed(edit self, children: [Size], mixing: [MixingRate]) ->
       and couple.mother >= old @first_adult
       and couple.father >= old @first_adult
   }
+
+  // Nobody has a child in a group where the rates don't let them settle.
+  claim every child in @people[first..] {
+    child.parents is some(couple)
+      and couple.mother < first
+      and couple.father < first
+      and may_settle(mixing, @people[couple.mother].group, child.group)
+      and may_settle(mixing, @people[couple.father].group, child.group)
+  }
+
+  claim if succeeds { are_valid_rates(mixing, @setup.founders.size) }
 
   group_count = @setup.founders.size
   if children.size != group_count { fail :wrong_group_count(group_count, children.size) }

@@ -26,6 +26,32 @@ BadMixing is Shown {
   }
 }
 
+// The rates name only groups that exist, and those from one group add up to at most a million.
+pub spec fn are_valid_rates(rates: [MixingRate], group_count: Int) -> Bool {
+  every rate in rates { rate.from < group_count and rate.to < group_count }
+    and every group in 0..group_count { total_from(rates, group) <= 1_000_000 }
+}
+
+spec fn total_from(rates: [MixingRate], group: Int) -> Int {
+  rates.filter(rate => rate.from == group).sum(rate => rate.per_million)
+}
+
+// The rates give someone who was born in `home` some chance of settling in `group`.
+pub spec fn may_settle(rates: [MixingRate], home: Int, group: Int) -> Bool {
+  (group == home and total_from(rates, home) < 1_000_000) or any rate in rates {
+    rate.from == home and rate.to == group and rate.per_million > 0
+  }
+}
+
+// Nobody is in two groups, or in one group twice.
+pub spec fn are_listed_once(settled: [List<Size>]) -> Bool {
+  every group, ids in settled {
+    ids.all_distinct(id => id) and every other in 0..group {
+      every id in ids { not settled[other].has(id) }
+    }
+  }
+}
+
 // Returns the adults who settle in each group. The adults are everyone from `first_adult` on, and
 // each moves at most once.
 pub fn settle(
@@ -35,16 +61,36 @@ pub fn settle(
   rates: [MixingRate],
   edit rng: Rng,
 ) -> List<List<Size>> fails BadMixing {
-  claim if succeeds { result.size == group_count }
+  claim succeeds == are_valid_rates(rates, group_count)
+  claim if succeeds { result.size == group_count and are_listed_once(result) }
   claim if succeeds {
-    every ids in result {
-      every id in ids { first_adult <= id < people.size }
+    every adult in first_adult..people.size {
+      any ids in result { ids.has(adult) }
+    }
+  }
+
+  claim if succeeds {
+    every group, ids in result {
+      every id in ids {
+        first_adult <= id < people.size and may_settle(rates, people[id].group, group)
+      }
     }
   }
 
   rates_from = rates_by_source(rates, group_count)
   var settled = List.filled(group_count, List<Size>())
   for adult in first_adult..people.size {
+    invariant are_listed_once(settled)
+    invariant every group, ids in settled {
+      every id in ids {
+        first_adult <= id < adult and may_settle(rates, people[id].group, group)
+      }
+    }
+
+    invariant every done in first_adult..adult {
+      any ids in settled { ids.has(done) }
+    }
+
     home = people[adult].group
     group = destination(rates_from[home], rng.below(million)) else home
     settled[group].push(adult)
@@ -55,8 +101,18 @@ pub fn settle(
 
 fn rates_by_source(rates: [MixingRate], group_count: Size) -> List<List<MixingRate>>
     fails BadMixing {
+  claim succeeds == are_valid_rates(rates, group_count)
+  claim if succeeds {
+    result.size == group_count
+      and every group, leaving in result { leaving == rates.filter(rate => rate.from == group) }
+  }
+
   var rates_from = List.filled(group_count, List<MixingRate>())
-  for rate in rates {
+  for i, rate in rates {
+    invariant every group, leaving in rates_from {
+      leaving == rates[..i].filter(each => each.from == group)
+    }
+
     if rate.from >= group_count { fail :unknown_group(rate.from) }
     if rate.to >= group_count { fail :unknown_group(rate.to) }
     rates_from[rate.from].push(rate)
@@ -71,6 +127,12 @@ fn rates_by_source(rates: [MixingRate], group_count: Size) -> List<List<MixingRa
 
 // Each rate takes its own run of the million possible draws. The rest stay at home, and get none.
 fn destination(leaving: [MixingRate], draw: Int) -> Size? {
+  proved require draw >= 0
+  claim (result is none) == (draw >= leaving.sum(rate => rate.per_million))
+  claim if result is some(group) {
+    any rate in leaving { rate.to == group and rate.per_million > 0 }
+  }
+
   var taken = 0
   for rate in leaving {
     taken += rate.per_million
