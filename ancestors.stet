@@ -6,7 +6,7 @@ import ./src/genome {
   names_founder, no_new_founder,
 }
 import ./src/mixing { BadMixing, MixingRate, are_valid_rates, may_settle, settle }
-import ./src/pairing { births_keep_limit, keeps_limit }
+import ./src/pairing { births_keep_limit, has_no_half_siblings, keeps_limit }
 import ./src/pedigree {
   Person, descends, founders_of, has_separate_generations, is_generation, lineage,
 }
@@ -60,6 +60,7 @@ pub type Population {
   }
   // **Relatives.**
   claim keeps_limit(@people, @setup.cousin_limit)
+  claim has_no_half_siblings(@people)
   claim every method { @setup == old @setup }
 
 // The first people are the founding groups, and they alone have no parents.

@@ -1,6 +1,7 @@
 // Decides who is born in the next generation, and to whom.
 import random { Rng }
-import ./pairing { may_pair, pair_up }
+import ./mixing { are_listed_once }
+import ./pairing { are_same_or_apart, has_no_half_siblings, may_pair, pair_up }
 import ./pedigree { Person, is_generation, sex_by_birth_order }
 
 // Why a generation wasn't bred.
@@ -34,6 +35,8 @@ pub fn plan_births(
     every id in adults { id < people.size }
   }
 
+  proved require are_listed_once(adults_by_group)
+  claim if succeeds { has_no_half_siblings(result) }
   claim if succeeds { is_generation(result, generation, children) }
   claim if succeeds {
     every group, count in children { result.count(child => child.group == group) == count }
@@ -56,6 +59,13 @@ pub fn plan_births(
       invariant every other, wanted in children {
         births.count(child => child.group == other)
           == if other < group { wanted } else if other == group { index } else { 0 }
+      }
+
+      invariant has_no_half_siblings(births)
+      invariant every child in births {
+        child.group <= group
+          and child.parents is some(couple)
+          and if child.group == group { couples.has(couple) }
       }
 
       parents = rng.choice(couples) else fail :no_couple(group)

@@ -20,6 +20,19 @@ pub spec fn keeps_limit(people: [Person], cousin_limit: Int) -> Bool {
   }
 }
 
+// Nobody has two partners, so two people have the same mother just if they have the same father.
+pub spec fn has_no_half_siblings(people: [Person]) -> Bool {
+  every a in people {
+    every b in people {
+      if a.parents is some(hers) and b.parents is some(his) { are_same_or_apart(hers, his) }
+    }
+  }
+}
+
+pub spec fn are_same_or_apart(a: Parents, b: Parents) -> Bool {
+  (a.mother == b.mother) == (a.father == b.father)
+}
+
 // An adult who has no partner yet. The lineage is kept, since many partners may be tried.
 data Single { id: Size, lineage: Set<Size> }
 
@@ -32,13 +45,22 @@ pub fn pair_up(
   edit rng: Rng,
 ) -> List<Parents> {
   proved require every id in adults { id < people.size }
+  proved require adults.all_distinct(id => id)
   claim every couple in result { may_pair(people, couple, cousin_limit) }
+  claim result.all_distinct(couple => couple.mother)
+    and result.all_distinct(couple => couple.father)
   claim every couple in result { adults.has(couple.mother) and adults.has(couple.father) }
 
   women = shuffled_singles(people, adults, :female, cousin_limit, edit rng)
   var men = shuffled_singles(people, adults, :male, cousin_limit, edit rng)
   var couples = List<Parents>()
-  for woman in women {
+  for turn, woman in women {
+    invariant men.all_distinct(man => man.id)
+    invariant every couple in couples {
+      every man in men { man.id != couple.father }
+        and every later in turn..women.size { women[later].id != couple.mother }
+    }
+
     invariant every man in men {
       is_single(people, man, :male, cousin_limit) and adults.has(man.id)
     }
@@ -65,6 +87,7 @@ fn shuffled_singles(
   edit rng: Rng,
 ) -> List<Single> {
   proved require every id in adults { id < people.size }
+  claim if adults.all_distinct(id => id) { result.all_distinct(single => single.id) }
   claim every single in result {
     is_single(people, single, sex, cousin_limit) and adults.has(single.id)
   }
