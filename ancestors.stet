@@ -1,12 +1,14 @@
 // Breeds a fictional population whose true ancestry is known.
 import random
-import ./src/births { CannotBreed, plan_births }
+import ./src/births { CannotBreed, lacks_couple, plan_births }
 import ./src/genome {
   ChromosomePair, conceive, founder_genome, has_own_labels, is_complete, is_inherited,
   names_founder, no_new_founder,
 }
-import ./src/mixing { BadMixing, MixingRate, are_valid_rates, may_settle, settle }
-import ./src/pairing { births_keep_limit, has_no_half_siblings, keeps_limit }
+import ./src/mixing { BadMixing, MixingRate, are_valid_rates, is_settlement, may_settle, settle }
+import ./src/pairing {
+  births_keep_limit, has_couple, has_native_couple, has_no_half_siblings, keeps_limit,
+}
 import ./src/pedigree {
   Person, descends, founders_of, has_separate_generations, is_generation, lineage,
 }
@@ -145,7 +147,35 @@ export fn Population.breed(edit self, children: [Size], mixing: [MixingRate]) ->
       and may_settle(mixing, @people[couple.father].group, child.group)
   }
 
-  claim if succeeds { are_valid_rates(mixing, @setup.founders.size) }
+  // **Refusals.** A valid request is only refused if a group that's to have children has no
+  // possible couple, once the adults have moved.
+  spec groups = (old @setup).founders.size
+  spec is_valid = children.size == groups and are_valid_rates(mixing, groups)
+  claim if children.size != groups {
+    fails :wrong_group_count(expected, given) and expected == groups and given == children.size
+  } else if not is_valid {
+    fails BadMixing
+  }
+
+  claim if is_valid {
+    last settle returned adults
+      and is_settlement(adults, old @people, old @first_adult, mixing)
+      and if any group in 0..groups {
+        lacks_couple(old @people, adults, children, @setup.cousin_limit, group)
+      } {
+        fails :no_couple(named)
+          and lacks_couple(old @people, adults, children, @setup.cousin_limit, named)
+      } else {
+        succeeds
+      }
+  }
+
+  // With no mixing that doesn't depend on chance: one possible couple in each group is enough.
+  claim if children.size == groups and mixing.is_empty() {
+    succeeds == every group, count in children {
+      count == 0 or has_native_couple(old @people, old @generation, group, @setup.cousin_limit)
+    }
+  }
 
   group_count = @setup.founders.size
   if children.size != group_count { fail :wrong_group_count(group_count, children.size) }
@@ -155,6 +185,7 @@ export fn Population.breed(edit self, children: [Size], mixing: [MixingRate]) ->
   var rng = random.stream(@setup.seed, generation)
 
   adults = settle(@people, @first_adult, group_count, mixing, edit rng)
+  proof couples_without_mixing(self, adults, mixing)
   births = plan_births(@people, adults, children, generation, @setup.cousin_limit, edit rng)
   genomes = @conceive_all(births, edit rng)
   proof births_keep_limit(@people, births, @setup.cousin_limit)
@@ -318,6 +349,33 @@ proof fn origins_are_ancestors(population: Population, id: Size) {
         population.setup.chromosome_lengths,
         founder,
       )
+    }
+  }
+}
+
+// If nobody moves, a group's adults are the newest people who were born in it.
+proof fn couples_without_mixing(
+  population: Population,
+  settled: [List<Size>],
+  mixing: [MixingRate],
+) {
+  spec people = population.people
+  spec limit = population.setup.cousin_limit
+
+  require is_settlement(settled, people, population.first_adult, mixing)
+
+  claim if mixing.is_empty() {
+    every group, adults in settled {
+      has_couple(people, adults, limit)
+        == has_native_couple(people, population.generation, group, limit)
+    }
+  }
+
+  prove if mixing.is_empty() {
+    every group, adults in settled {
+      every id, person in people {
+        adults.has(id) == (person.generation == population.generation and person.group == group)
+      }
     }
   }
 }

@@ -1,7 +1,7 @@
 // Decides who is born in the next generation, and to whom.
 import random { Rng }
 import ./mixing { are_listed_once }
-import ./pairing { are_same_or_apart, has_no_half_siblings, may_pair, pair_up }
+import ./pairing { has_couple, has_no_half_siblings, may_pair, pair_up }
 import ./pedigree { Person, is_generation, sex_by_birth_order }
 
 // Why a generation wasn't bred.
@@ -21,6 +21,20 @@ CannotBreed is Shown {
   }
 }
 
+// This group is to have children, and none of its adults may pair.
+pub spec fn lacks_couple(
+  people: [Person],
+  adults_by_group: [List<Size>],
+  children: [Size],
+  cousin_limit: Int,
+  group: Int,
+) -> Bool {
+  0 <= group < children.size
+    and group < adults_by_group.size
+    and children[group] > 0
+    and not has_couple(people, adults_by_group[group], cousin_limit)
+}
+
 // Pairs the adults of each group, and gives each of the group's children to a random couple.
 pub fn plan_births(
   people: [Person],
@@ -36,6 +50,14 @@ pub fn plan_births(
   }
 
   proved require are_listed_once(adults_by_group)
+  claim fails == any group in 0..children.size {
+    lacks_couple(people, adults_by_group, children, cousin_limit, group)
+  }
+
+  claim if fails e {
+    e is :no_couple(group) and lacks_couple(people, adults_by_group, children, cousin_limit, group)
+  }
+
   claim if succeeds { has_no_half_siblings(result) }
   claim if succeeds { is_generation(result, generation, children) }
   claim if succeeds {
@@ -53,6 +75,10 @@ pub fn plan_births(
 
   var births = List<Person>()
   for group, count in children {
+    invariant every done in 0..group {
+      not lacks_couple(people, adults_by_group, children, cousin_limit, done)
+    }
+
     couples = pair_up(people, adults_by_group[group], cousin_limit, edit rng)
     for index in 0..count {
       invariant births.size == children[..group].sum() + index
@@ -61,6 +87,7 @@ pub fn plan_births(
           == if other < group { wanted } else if other == group { index } else { 0 }
       }
 
+      invariant index == 0 or not couples.is_empty()
       invariant has_no_half_siblings(births)
       invariant every child in births {
         child.group <= group

@@ -52,6 +52,24 @@ pub spec fn are_listed_once(settled: [List<Size>]) -> Bool {
   }
 }
 
+// Each adult is in exactly one group, which the rates allow, and nobody else is in any.
+pub spec fn is_settlement(
+  settled: [List<Size>],
+  people: [Person],
+  first_adult: Int,
+  rates: [MixingRate],
+) -> Bool {
+  are_listed_once(settled)
+    and every adult in first_adult..people.size {
+      any ids in settled { ids.has(adult) }
+    }
+    and every group, ids in settled {
+      every id in ids {
+        first_adult <= id < people.size and may_settle(rates, people[id].group, group)
+      }
+    }
+}
+
 // Returns the adults who settle in each group. The adults are everyone from `first_adult` on, and
 // each moves at most once.
 pub fn settle(
@@ -62,19 +80,8 @@ pub fn settle(
   edit rng: Rng,
 ) -> List<List<Size>> fails BadMixing {
   claim succeeds == are_valid_rates(rates, group_count)
-  claim if succeeds { result.size == group_count and are_listed_once(result) }
   claim if succeeds {
-    every adult in first_adult..people.size {
-      any ids in result { ids.has(adult) }
-    }
-  }
-
-  claim if succeeds {
-    every group, ids in result {
-      every id in ids {
-        first_adult <= id < people.size and may_settle(rates, people[id].group, group)
-      }
-    }
+    result.size == group_count and is_settlement(result, people, first_adult, rates)
   }
 
   rates_from = rates_by_source(rates, group_count)

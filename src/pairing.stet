@@ -13,6 +13,29 @@ pub spec fn may_pair(people: [Person], couple: Parents, cousin_limit: Int) -> Bo
     and are_unrelated(people, couple.mother, couple.father, cousin_limit)
 }
 
+// Some woman and man among these adults may pair.
+pub spec fn has_couple(people: [Person], adults: [Size], cousin_limit: Int) -> Bool {
+  any mother in adults {
+    any father in adults { may_pair(people, Parents { mother, father }, cousin_limit) }
+  }
+}
+
+// Some woman and man who were born in this generation and group may pair.
+pub spec fn has_native_couple(
+  people: [Person],
+  generation: Int,
+  group: Int,
+  cousin_limit: Int,
+) -> Bool {
+  any couple: Parents {
+    may_pair(people, couple, cousin_limit)
+      and people[couple.mother].generation == generation
+      and people[couple.mother].group == group
+      and people[couple.father].generation == generation
+      and people[couple.father].group == group
+  }
+}
+
 // Everyone's parents were allowed to pair.
 pub spec fn keeps_limit(people: [Person], cousin_limit: Int) -> Bool {
   every person in people {
@@ -51,10 +74,32 @@ pub fn pair_up(
     and result.all_distinct(couple => couple.father)
   claim every couple in result { adults.has(couple.mother) and adults.has(couple.father) }
 
+  claim result.is_empty() == not has_couple(people, adults, cousin_limit)
+
+  // No two adults who stay single could have been paired with each other.
+  claim every mother in adults {
+    every father in adults {
+      if may_pair(people, Parents { mother, father }, cousin_limit) {
+        any couple in result { couple.mother == mother or couple.father == father }
+      }
+    }
+  }
+
   women = shuffled_singles(people, adults, :female, cousin_limit, edit rng)
   var men = shuffled_singles(people, adults, :male, cousin_limit, edit rng)
   var couples = List<Parents>()
   for turn, woman in women {
+    invariant every id in adults {
+      if people[id].sex == :male {
+        men.any(man => man.id == id) or couples.any(couple => couple.father == id)
+      }
+    }
+
+    invariant every earlier in women[..turn] {
+      couples.any(couple => couple.mother == earlier.id)
+        or every man in men { not are_unrelated(people, earlier.id, man.id, cousin_limit) }
+    }
+
     invariant men.all_distinct(man => man.id)
     invariant every couple in couples {
       every man in men { man.id != couple.father }
@@ -92,6 +137,10 @@ fn shuffled_singles(
     is_single(people, single, sex, cousin_limit) and adults.has(single.id)
   }
 
+  claim every id in adults {
+    if people[id].sex == sex { result.any(single => single.id == id) }
+  }
+
   var ids = adults.filter(id => people[id].sex == sex)
   rng.shuffle(edit ids)
   ids.map(id => Single { id, lineage: lineage(people, id, cousin_limit) })
@@ -101,10 +150,19 @@ fn shuffled_singles(
 // refuse would gather there, and every search would have to pass them.
 fn find_partner(woman: Single, men: [Single], edit rng: Rng) -> Size? {
   claim if result is some(at) { at < men.size and not woman.lineage.has_any(men[at].lineage) }
+  claim if result is none {
+    every man in men { woman.lineage.has_any(man.lineage) }
+  }
 
   if men.is_empty() { return none }
   first = rng.below(men.size)
   for step in 0..men.size {
+    invariant every i, man in men {
+      if first <= i < first + step or i < first + step - men.size {
+        woman.lineage.has_any(man.lineage)
+      }
+    }
+
     at = (first + step) % men.size
     if not woman.lineage.has_any(men[at].lineage) { return at }
   }
