@@ -42,6 +42,8 @@ pub type Population {
   capacity: Size = 0,
 }
   claim @genomes.size == @people.size
+  claim @setup.chromosome_lengths.sum() <= 1 << 55
+  claim every person in @people { person.group < @setup.founders.size }
   // **Coverage.**
   claim every genome in @genomes { is_complete(genome, @setup.chromosome_lengths) }
   // **Inheritance.**
@@ -244,7 +246,12 @@ export fn Population.people(self) -> List<Person> {
 // oldest of them still name their parents, who aren't in the tree.
 export fn Population.family_tree(self, id: Size, generations: Size) -> List<Relative>
     fails UnknownPerson {
+  claim never panics
   claim succeeds == (id < @people.size)
+  claim if succeeds {
+    every i in 1..result.size { result[i - 1].id < result[i].id }
+  }
+
   claim if succeeds {
     every other: Size {
       result.any(relative => relative.id == other) == descends(@people, id, other, generations)
@@ -262,6 +269,7 @@ export fn Population.family_tree(self, id: Size, generations: Size) -> List<Rela
 
 // Returns a person's segments, as a pair of copies for each chromosome.
 export fn Population.genome(self, id: Size) -> List<ChromosomePair> fails UnknownPerson {
+  claim never panics
   claim if id < @people.size { succeeds and result == @genomes[id] } else { fails }
 
   // **Origins.**
@@ -278,6 +286,7 @@ export fn Population.genome(self, id: Size) -> List<ChromosomePair> fails Unknow
 
 // Returns a person's true ancestry, as a share for each founding group.
 export fn Population.ancestry(self, id: Size) -> List<Share> fails UnknownPerson {
+  claim never panics
   claim succeeds == (id < @people.size)
 
   // **True shares.**
@@ -290,6 +299,7 @@ export fn Population.ancestry(self, id: Size) -> List<Share> fails UnknownPerson
   }
 
   @check_id(id)
+  proof origins_are_ancestors(self, id)
   ancestry_shares(@genomes[id], @setup.chromosome_lengths, @people, @setup.founders.size)
 }
 
@@ -298,6 +308,7 @@ export fn Population.ancestry(self, id: Size) -> List<Share> fails UnknownPerson
 // as several segments that touch.
 export fn Population.shared_segments(self, first: Size, second: Size) -> List<SharedSegment>
     fails UnknownPerson {
+  claim never panics
   claim succeeds == (first < @people.size and second < @people.size)
 
   // **True sharing.**

@@ -2,7 +2,7 @@
 import random { Rng }
 import ./mixing { are_listed_once }
 import ./pairing { has_couple, has_no_half_siblings, may_pair, pair_up }
-import ./pedigree { Person, is_generation, sex_by_birth_order }
+import ./pedigree { Person, has_separate_generations, is_generation, sex_by_birth_order }
 
 // Why a generation wasn't bred.
 pub type CannotBreed =
@@ -49,7 +49,7 @@ pub fn plan_births(
     every id in adults { id < people.size }
   }
 
-  proved require are_listed_once(adults_by_group)
+  proved require are_listed_once(adults_by_group), has_separate_generations(people)
   claim fails == any group in 0..children.size {
     lacks_couple(people, adults_by_group, children, cousin_limit, group)
   }

@@ -1,7 +1,8 @@
 // Pairs adults at random, but never with a close relative.
 import random { Rng }
 import ./pedigree {
-  Parents, Person, Sex, are_unrelated, births_keep_descent, descends, is_parent, lineage,
+  Parents, Person, Sex, are_unrelated, births_keep_descent, descends, has_separate_generations,
+  is_parent, lineage,
 }
 
 // The couple are a woman and a man who have no ancestor in common within the limit.
@@ -67,7 +68,7 @@ pub fn pair_up(
   cousin_limit: Size,
   edit rng: Rng,
 ) -> List<Parents> {
-  proved require every id in adults { id < people.size }
+  proved require has_separate_generations(people), every id in adults { id < people.size }
   proved require adults.all_distinct(id => id)
   claim every couple in result { may_pair(people, couple, cousin_limit) }
   claim result.all_distinct(couple => couple.mother)
@@ -131,7 +132,7 @@ fn shuffled_singles(
   cousin_limit: Size,
   edit rng: Rng,
 ) -> List<Single> {
-  proved require every id in adults { id < people.size }
+  proved require has_separate_generations(people), every id in adults { id < people.size }
   claim if adults.all_distinct(id => id) { result.all_distinct(single => single.id) }
   claim every single in result {
     is_single(people, single, sex, cousin_limit) and adults.has(single.id)

@@ -85,7 +85,10 @@ pub spec fn are_unrelated(people: [Person], a: Int, b: Int, generations: Int) ->
 // Returns the person and their ancestors, up to this many generations back. It goes a generation at
 // a time, so an ancestor who's reached by many lines is only followed once.
 pub fn lineage(people: [Person], person: Size, generations: Size) -> Set<Size> {
+  proved require person < people.size, has_separate_generations(people)
+  claim never panics
   claim every id: Size { result.has(id) == descends(people, person, id, generations) }
+  claim every id in result { id < people.size }
 
   var found = Set<Size>(), level = Set.of([person]), left = generations
   while not level.is_empty() {
@@ -93,6 +96,8 @@ pub fn lineage(people: [Person], person: Size, generations: Size) -> Set<Size> {
       descends(people, person, id, generations)
         == (found.has(id) or any_descends(people, level, id, left))
     }
+
+    invariant every id in found { id < people.size } and every id in level { id < people.size }
 
     found.add_all(level)
     if left == 0 { break }
@@ -113,6 +118,8 @@ pub fn lineage(people: [Person], person: Size, generations: Size) -> Set<Size> {
 }
 
 fn parents_of(people: [Person], children: Set<Size>) -> Set<Size> {
+  proved require every child in children { child < people.size }
+  claim never panics
   claim every id: Size {
     result.has(id) == any child in children { is_parent(people, id, child) }
   }

@@ -1,7 +1,7 @@
 // How much of a genome comes from each founding group.
-import ./genome { ChromosomePair, Length, is_complete }
+import ./genome { ChromosomePair, Length, is_complete, names_founder }
 import ./pedigree { Person }
-import ./segments { Segment, covers }
+import ./segments { Segment, covers, origin_inside }
 
 // One founding group's part of a person's genome.
 pub data Share {
@@ -26,6 +26,10 @@ spec fn length_from(segments: [Segment], people: [Person], group: Int) -> Int {
   })
 }
 
+spec fn has_group(people: [Person], founder: Int, group_count: Int) -> Bool {
+  0 <= founder < people.size and people[founder].group < group_count
+}
+
 // Returns a share for each group.
 pub fn ancestry_shares(
   genome: [ChromosomePair],
@@ -33,7 +37,12 @@ pub fn ancestry_shares(
   people: [Person],
   group_count: Size,
 ) -> List<Share> {
-  proved require is_complete(genome, lengths)
+  proved require is_complete(genome, lengths), lengths.sum() <= 1 << 55
+  proved require every founder: Size {
+    if names_founder(genome, founder) { has_group(people, founder, group_count) }
+  }
+
+  claim never panics
   claim result.size == group_count
   claim every group, share in result { share.positions == positions_from(genome, people, group) }
   claim result.sum(share => share.positions) == 2 * lengths.sum()
@@ -51,7 +60,12 @@ pub fn ancestry_shares(
 }
 
 fn count_copy(edit counts: [Size], segments: [Segment], length: ProofOnly<Int>, people: [Person]) {
-  proved require covers(segments, length)
+  proved require covers(segments, length), counts.sum() + length <= 1 << 56
+  proved require every segment in segments {
+    has_group(people, segment.origin.founder, counts.size)
+  }
+
+  claim never panics
   claim counts.sum() == (old counts).sum() + length
   claim every group, count in counts {
     count == (old counts)[group] + length_from(segments, people, group)
@@ -60,6 +74,7 @@ fn count_copy(edit counts: [Size], segments: [Segment], length: ProofOnly<Int>, 
   for i, segment in segments {
     invariant counts.sum() == (old counts).sum() + if i == 0 { 0 } else { segments[i - 1].end }
 
+    proof origin_inside(segments, length, i)
     counts[people[segment.origin.founder].group] += segment.end - segment.start
   }
 }
