@@ -101,7 +101,7 @@ spec fn is_child_of(
 }
 
 // Creates the founders, who are generation 0, one group after another.
-export fn Population.new(setup: Setup) -> Population fails BadSetup {
+export fn Population.new(setup: Setup) -> Population fails BadSetup uses nothing {
   claim succeeds
     == (setup.chromosome_lengths.size > 0 and setup.chromosome_lengths.sum() <= 1 << 55)
   claim if succeeds {
@@ -116,9 +116,10 @@ export fn Population.new(setup: Setup) -> Population fails BadSetup {
 
 // Breeds the next generation, and returns its ids. The newest generation's adults move between
 // groups at the mixing rates, and pair where they settle. Each group then has `children[group]`
-// children.
+// children. Like `new`, it may use no port, so no clock or outside chance can change what a seed
+// gives.
 export fn Population.breed(edit self, children: [Size], mixing: [MixingRate]) -> List<Size>
-    fails CannotBreed | BadMixing {
+    fails CannotBreed | BadMixing uses nothing {
   // **Repeatable.** A refusal changes nothing, and a success changes nobody who was born already.
   claim if fails { identical(self, old self) }
   claim (old @people).is_prefix_of(@people) and (old @genomes).is_prefix_of(@genomes)
