@@ -1,7 +1,7 @@
 // Decides who is born in the next generation, and to whom.
 import random { Rng }
 import ./mixing { are_listed_once }
-import ./pairing { has_couple, has_no_half_siblings, may_pair, pair_up }
+import ./pairing { are_same_or_apart, has_couple, has_no_half_siblings, may_pair, pair_up }
 import ./pedigree { Person, has_separate_generations, is_generation, sex_by_birth_order }
 
 // Why a generation wasn't bred.
@@ -96,6 +96,14 @@ pub fn plan_births(
       }
 
       parents = rng.choice(couples) else fail :no_couple(group)
+
+      // This group's couples have nobody in common, and other groups have other adults.
+      prove every child in births {
+        child.parents is some(couple) and are_same_or_apart(couple, parents)
+      } by {
+        cases child.group == group
+      }
+
       births.push(Person { generation, group, sex: sex_by_birth_order(births.size), parents })
     }
   }

@@ -74,7 +74,6 @@ fn count_copy(edit counts: [Size], segments: [Segment], length: ProofOnly<Int>, 
   for i, segment in segments {
     invariant counts.sum() == (old counts).sum() + if i == 0 { 0 } else { segments[i - 1].end }
 
-    proof origin_inside(segments, length, i)
     counts[people[segment.origin.founder].group] += segment.end - segment.start
   }
 }

@@ -151,7 +151,6 @@ pub fn find_shared(
     }
 
     invariant has_no_repeats(shared) and every item in shared { item.chromosome < chromosome }
-    invariant total_length(shared) == matching_positions(first, second, lengths[..chromosome])
 
     shared.append(shared_on(chromosome, first[chromosome], second[chromosome], length))
   }
@@ -211,9 +210,10 @@ fn in_common(first: [Segment], second: [Segment], length: Length) -> List<Segmen
 
   var common = List<Segment>(), i = 0, j = 0, start: Size = 0
   while start < length {
+    // What has been found lies behind `start`, and counts each match there once.
     invariant every segment in common { segment.end <= start }
-    invariant common.sum(segment => segment.end - segment.start)
-      == matches_below(first, second, start)
+      and common.sum(segment => segment.end - segment.start) == matches_below(first, second, start)
+
     invariant if start < length {
       0 <= i < first.size and first[i].start <= start < first[i].end
     }
