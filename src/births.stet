@@ -92,16 +92,18 @@ pub fn plan_births(
       invariant every child in births {
         child.group <= group
           and child.parents is some(couple)
+          and adults_by_group[child.group].has(couple.mother)
+          and adults_by_group[child.group].has(couple.father)
           and if child.group == group { couples.has(couple) }
       }
 
       parents = rng.choice(couples) else fail :no_couple(group)
 
       // This group's couples have nobody in common, and other groups have other adults.
-      prove every child in births {
-        child.parents is some(couple) and are_same_or_apart(couple, parents)
-      } by {
-        cases child.group == group
+      prove every couple in couples { are_same_or_apart(couple, parents) }
+      prove every other in 0..group {
+        not adults_by_group[other].has(parents.mother)
+          and not adults_by_group[other].has(parents.father)
       }
 
       births.push(Person { generation, group, sex: sex_by_birth_order(births.size), parents })
