@@ -8,15 +8,19 @@
 ## Rules that must always hold
 1. **Coverage.** A person's segments cover each chromosome copy exactly, without gaps or overlaps.
 2. **Inheritance.** Every position of a child's copy comes from the same position in one of that parent's two copies.
-3. **Relatives.** Pairing never joins relatives closer than the configured limit.
+3. **Relatives.** Pairing never joins relatives closer than the configured limit. Each adult has at most one partner, so there are no half siblings.
 4. **True shares.** A person's ancestry shares are what their segments say, and add up to their whole genome.
-5. **True sharing.** The segments reported for two people are all that they inherited in common, and nothing else.
+5. **True sharing.** The segments reported for two people are all that they inherited in common, and nothing else. No position is reported twice for the same two copies.
 6. **Repeatable.** The same inputs and seed give the same population, and a refused request changes nothing.
+7. **Founders.** The founders are in the setup's groups, and each of their copies is labeled with their own id and its own side.
+8. **Origins.** Every segment of a person's names a founder, who is that person or one of their ancestors.
+9. **Generations.** Each group gets the number of children asked for. Generations don't overlap, and only the newest one pairs.
+10. **Refusals.** A valid request to breed is refused only if a group that's to have children has no possible couple.
 
 ## Other rules
-- Generations don't overlap. Only the newest one pairs, so a generation with no children ends the population.
+- A generation with no children ends the population.
 - Women and men are born in turn through each generation, starting with a woman. So a group's numbers of each differ by at most one at birth.
-- Each adult has at most one partner, so there are no half siblings. A couple may have no children.
+- Each child's couple is drawn afresh, so families vary in size, and a couple may have no children.
 - Each woman takes the first suitable man that she finds. Some adults may stay single where a cleverer matching would have paired them.
 - An adult moves at most once, by the rates of the group that they were born in. Their `group` stays that one, and their children get the group where they settled.
 - A group may start with no founders and be settled later. Its ancestry share is always 0.

@@ -63,22 +63,34 @@ Everyone's segments stay in memory, at 32 bytes each, and later generations have
 | 10,000 | 20 | 7 s | 5 GB |
 | 200 | 200 | 6 s | 6.6 GB |
 
-At 10,000 people, one person's shares or one pair's segments took under 0.1 ms. Pairing slows down when nearly everyone is too closely related, since each woman then tries each man: 10,000 people with no relatives allowed at all took a minute to run out of couples. To get an error and keep the population when a generation won't fit in memory, call `breed` inside the crate's `stet::Limits::new().memory(bytes).run(…)`.
+At 10,000 people, one person's shares or one pair's segments took under 0.1 ms. Pairing slows down when nearly everyone is too closely related, since each woman then tries each man: 10,000 people with no relatives allowed at all took a minute to run out of couples. To get an error and keep the population when a generation won't fit in memory, call `breed` inside the crate's `stet::Limits::new().memory(bytes).run(…)`. That limit is on what the one call adds, and the call may go over it by about twice what the population already holds.
 
 ## What's proved
-These hold for every setup, seed and series of calls. They're about calls that return, and don't rule out a panic, which Rust would get as an error.
+These hold for every setup, seed and series of calls.
 - **Coverage.** Everyone's segments cover each chromosome copy exactly, without gaps or overlaps.
 - **Inheritance.** Each position of a child's maternal copy has the origin that one of the mother's two copies has at that position, and likewise for the father.
-- **Relatives.** Every child's parents are a woman and a man with no ancestor in common within the limit.
+- **Relatives.** Every child's parents are a woman and a man with no ancestor in common within the limit. Nobody has children with two partners.
+- **Founders** come first, group by group in the setup's numbers, and only they have no parents. Each of a founder's copies is one segment, labeled with their own id and that copy's side.
+- **Origins.** Every segment of a person's names a founder, who is that person or one of their ancestors.
+- **Generations.** `breed` adds the number of children asked for to each group, as women and men in turn, and returns their ids. Their parents are of the generation just before, and the mixing rates gave both some chance of settling in that group. Nobody who was already born changes.
+- **Refusals.** `breed` refuses the wrong number of groups, and rates that name an unknown group or add up to too much. Otherwise it's refused just when a group that's to have children has no possible couple after the adults have moved, and it names such a group. A refusal changes nothing. `new` refuses just a genome that has no chromosomes or is too long, and the other calls just an unknown id.
 - **True shares.** A share's count of positions is the total length of the person's segments from that group's founders, and the counts add up to the whole genome.
-- **True sharing.** Both people have each segment that's reported as shared, and every position where their origins agree is reported.
-- **Family trees** hold the person and their ancestors within the given generations, and nobody else.
-- A refused generation changes nothing. One that succeeds adds the total number of children asked for, and changes nobody who was already born.
+- **True sharing.** Both people have each segment that's reported as shared. Wherever a copy of one's has the same origin as a copy of the other's, that position is reported exactly once for those two copies, so the lengths add up to the number of such matches. The segments come by chromosome, then by sides, and then by position.
+- **Family trees** hold the person and their ancestors within the given generations, each once and in order of id, and nobody else.
+- `genome`, `family_tree`, `ancestry` and `shared_segments` never panic.
+
+### Where the proofs stop
+- They say what may come of chance, and not how likely it is. A library that never crossed over, or gave all of a group's children to one couple, would meet them. The tests below cover that.
+- They're about calls that finish. They don't rule out running out of memory or time, or a panic in `new` or `breed`, which Rust would get as an error.
+- They end at the library's edge, and don't cover the passing of values to and from Rust.
+
+### Checked at run time
+A length or a spacing of 0, or a single rate over a million, is rejected before the call begins. In `new` and `breed`, some indexes and sums are checked as they run.
 
 ## What's only tested
-- That copies really are shuffled: crossovers come at the given spacing, either copy is as likely to be passed on, and siblings share half on average.
-- That founders get their own labels and groups, that children are born in the groups asked for, and that parents come from the generation before.
-- That adults move at the mixing rates, that nobody has two partners, and that a group is refused only if it has no possible couple.
-- The shares' fractions, the order of results, and that nothing in them is repeated or split needlessly.
-- That a seed gives the same population each time.
+- That copies really are shuffled: crossovers come independently and at the setup's spacing, either copy is as likely to be passed on, and siblings share half on average.
+- That each possible couple is as likely to form, that each couple is as likely to get a child, and that adults move at the mixing rates.
+- That a seed gives the same population each time, and that different generations and seeds don't repeat each other's draws. The compiler checks that `new` and `breed` use no clock and no outside randomness.
+- That a generation which reaches a memory limit leaves the population as it was.
+- The shares' fractions, that no segment is split needlessly, and the details of refusals other than `breed`'s `CannotBreed`.
 - The Rust harness, and the passing of values to and from Rust. Its tests check coverage, inheritance and the limit again on 22,000 human-sized genomes.
