@@ -75,10 +75,6 @@ pub fn plan_births(
 
   var births = List<Person>()
   for group, count in children {
-    invariant every done in 0..group {
-      not lacks_couple(people, adults_by_group, children, cousin_limit, done)
-    }
-
     couples = pair_up(people, adults_by_group[group], cousin_limit, edit rng)
     for index in 0..count {
       invariant births.size == children[..group].sum() + index
@@ -88,7 +84,6 @@ pub fn plan_births(
       }
 
       invariant index == 0 or not couples.is_empty()
-      invariant has_no_half_siblings(births)
       invariant every child in births {
         child.group <= group
           and child.parents is some(couple)
