@@ -63,7 +63,11 @@ Everyone's segments stay in memory, at 32 bytes each, and later generations have
 | 10,000 | 20 | 7 s | 5 GB |
 | 200 | 200 | 6 s | 6.6 GB |
 
-At 10,000 people, one person's shares or one pair's segments took under 0.1 ms. Pairing slows down when nearly everyone is too closely related, since each woman then tries each man: 10,000 people with no relatives allowed at all took a minute to run out of couples. To get an error and keep the population when a generation won't fit in memory, call `breed` inside the crate's `stet::Limits::new().memory(bytes).run(…)`. That limit is on what the one call adds, and the call may go over it by about twice what the population already holds.
+At 10,000 people, one person's shares or one pair's segments took under 0.1 ms. Pairing slows down when nearly everyone is too closely related, since each woman then tries each man: 10,000 people with no relatives allowed at all took a minute to run out of couples.
+
+To get an error and keep the population when a generation won't fit in memory, call `breed` inside the crate's `stet::Limits::new().memory(bytes).run(…)`. The error's kind is then `TooLarge`, and nothing has changed.
+- The limit is on what the one call adds, and the call may go over it by about twice what the population already holds. A population of 0.6 GB grew to 1.8 GB under a limit of 1 MB. So no limit protects one that has filled a third of the memory.
+- Allow at least 8 bytes for each child. With less, the generation may be bred and its ids not fit. That error's kind is `AnswerLost`. Don't retry after it, or you'll breed a second generation. The children are the last of `people()`.
 
 ## What's proved
 These hold for every setup, seed and series of calls.
@@ -91,6 +95,6 @@ A length or a spacing of 0, or a single rate over a million, is rejected before 
 - That copies really are shuffled: crossovers come independently and at the setup's spacing, either copy is as likely to be passed on, and siblings share half on average.
 - That each possible couple is as likely to form, that each couple is as likely to get a child, and that adults move at the mixing rates.
 - That a seed gives the same population each time, and that different generations and seeds don't repeat each other's draws. The compiler checks that `new` and `breed` use no clock and no outside randomness.
-- That a generation which reaches a memory limit leaves the population as it was.
+- That `TooLarge` leaves the population as it was, and that `AnswerLost` leaves it with the whole new generation.
 - The shares' fractions, that no segment is split needlessly, and the details of refusals other than `breed`'s `CannotBreed`.
 - The Rust harness, and the passing of values to and from Rust. Its tests check coverage, inheritance and the limit again on 22,000 human-sized genomes.

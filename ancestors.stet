@@ -117,7 +117,7 @@ export fn Population.new(setup: Setup) -> Population fails BadSetup uses nothing
 // Breeds the next generation, and returns its ids. The newest generation's adults move between
 // groups at the mixing rates, and pair where they settle. Each group then has `children[group]`
 // children. Like `new`, it may use no port, so no clock or outside chance can change what a seed
-// gives.
+// gives. Don't retry after an AnswerLost error, since the generation has been bred by then.
 export fn Population.breed(edit self, children: [Size], mixing: [MixingRate]) -> List<Size>
     fails CannotBreed | BadMixing uses nothing {
   // **Repeatable.** A refusal changes nothing, and a success changes nobody who was born already.

@@ -63,3 +63,37 @@ fn the_population_is_kept_wherever_the_memory_runs_out() {
         assert_eq!(limited.genome(ids[0]).unwrap(), direct.genome(ids[0]).unwrap());
     }
 }
+
+#[test]
+fn only_a_limit_too_small_for_the_ids_gives_an_error_after_the_generation_is_bred() {
+    // A call may pass its limit by more when the population holds more, but its answer may not.
+    const CHILDREN: usize = 2000;
+    let with_founders = |count| Population::new(&Setup { founders: vec![count], ..setup(&[1]) });
+    let (mut refused, mut lost) = (0, 0);
+    for founders in [2, 200, 20_000] {
+        let mut direct = with_founders(founders).unwrap();
+        let before = direct.people().unwrap();
+        let ids = direct.breed(&[CHILDREN], &[]).unwrap();
+        let after = direct.people().unwrap();
+
+        for bytes in (6..22).map(|power| 1usize << power) {
+            let mut limited = with_founders(founders).unwrap();
+            let answer = Limits::new().memory(bytes as _).run(|| limited.breed(&[CHILDREN], &[]));
+            let people = limited.people().unwrap();
+            match answer {
+                Ok(given) => assert!(given == ids && people == after),
+                Err(Error::Call(call)) if call.kind == ErrorKind::TooLarge => {
+                    assert!(people == before);
+                    refused += 1;
+                }
+                Err(Error::Call(call)) if call.kind == ErrorKind::AnswerLost => {
+                    assert!(bytes < 8 * CHILDREN && people == after);
+                    lost += 1;
+                }
+                Err(error) => panic!("{error}"),
+            }
+        }
+    }
+
+    assert!(refused > 0 && lost > 0, "{refused} refused, and {lost} lost");
+}
