@@ -201,3 +201,10 @@ test "a refusal says what was wrong" {
   expect "{BadMixing.rates_too_high(0)}"
     == "the mixing rates from group 0 add up to more than a million"
 }
+
+// If each woman tried each man, this would take minutes.
+test "a large generation of siblings is refused without delay" {
+  var population = Population.new(Setup { ..setup_with([2], 1), chromosome_lengths: [1] })
+  _ = population.breed([100_000], [])
+  expect population.breed([1], []) fails :no_couple(0)
+}
