@@ -208,3 +208,16 @@ test "a large generation of siblings is refused without delay" {
   _ = population.breed([100_000], [])
   expect population.breed([1], []) fails :no_couple(0)
 }
+
+test "pairing keeps pace with a large generation that came through a bottleneck" {
+  // In the end, the bottleneck's descendants are all too closely related for each other. With six
+  // founders, that's so although no ancestor is common to them all.
+  (founders, cousin_limit) = each((2, 1), (4, 2), (6, 2), (4, 1000))
+  var population =
+    Population.new(Setup { ..setup_with([founders, 200], cousin_limit), chromosome_lengths: [1] })
+  for _ in 0..min(cousin_limit, 2) { _ = population.breed([40_000, 200], []) }
+  expect population.breed([1, 0], []) fails :no_couple(0)
+
+  // A few newcomers, who are related to none of them, are enough.
+  expect population.breed([1, 0], [MixingRate { from: 1, to: 0, per_million: 100_000 }]) succeeds
+}
