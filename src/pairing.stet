@@ -89,7 +89,12 @@ pub fn pair_up(
   women = shuffled_singles(people, adults, :female, cousin_limit, edit rng)
   var men = shuffled_singles(people, adults, :male, cousin_limit, edit rng)
   var couples = List<Parents>()
+
+  // Every free man has one of the ancestors in each of these lists, so a woman who has a whole list
+  // needn't search. After a bottleneck, that saves nearly every woman from trying every man.
+  var dead_ends = List<List<Size>>()
   for turn, woman in women {
+    invariant every ancestors in dead_ends { each_has_one_of(men, ancestors) }
     invariant every id in adults {
       if people[id].sex == :male {
         men.any(man => man.id == id) or couples.any(couple => couple.father == id)
@@ -111,9 +116,22 @@ pub fn pair_up(
       is_single(people, man, :male, cousin_limit) and adults.has(man.id)
     }
 
-    at = find_partner(woman, men, edit rng) else continue
-    couples.push(Parents { mother: woman.id, father: men[at].id })
-    _ = men.swap_remove(at)
+    if men.is_empty() { continue }
+
+    // If every search started at the first man, those whom most women refuse would gather there.
+    first = rng.below(men.size)
+    if dead_ends.any(ancestors => ancestors.all(id => woman.lineage.has(id))) {
+      prove every man in men { woman.lineage.has_any(man.lineage) }
+      continue
+    }
+
+    match find_partner(woman, men, first) {
+      :found(at) => {
+        couples.push(Parents { mother: woman.id, father: men[at].id })
+        _ = men.swap_remove(at)
+      }
+      :all_related(through) => dead_ends.push(through)
+    }
   }
 
   couples
@@ -147,28 +165,44 @@ fn shuffled_singles(
   ids.map(id => Single { id, lineage: lineage(people, id, cousin_limit) })
 }
 
-// The search starts at a random man. If it always started at the first, the men whom most women
-// refuse would gather there, and every search would have to pass them.
-fn find_partner(woman: Single, men: [Single], edit rng: Rng) -> Size? {
-  claim if result is some(at) { at < men.size and not woman.lineage.has_any(men[at].lineage) }
-  claim if result is none {
-    every man in men { woman.lineage.has_any(man.lineage) }
+// Each of the men has at least one of these ancestors.
+spec fn each_has_one_of(men: [Single], ancestors: [Size]) -> Bool {
+  every man in men {
+    any id in ancestors { man.lineage.has(id) }
+  }
+}
+
+type Search =
+  | found(at: Size)
+  // These of the woman's ancestors are enough to relate her to every man.
+  | all_related(through: List<Size>)
+
+// Tries the men in turn from `first`, going around, for one who's unrelated to the woman.
+fn find_partner(woman: Single, men: [Single], first: Size) -> Search {
+  proved require first < men.size
+  claim match result {
+    :found(at) => at < men.size and not woman.lineage.has_any(men[at].lineage)
+    :all_related(through) => each_has_one_of(men, through)
+      and every id in through { woman.lineage.has(id) }
   }
 
-  if men.is_empty() { return none }
-  first = rng.below(men.size)
+  // The oldest come first, since they have the most descendants.
+  ancestors = woman.lineage.keys().sorted()
+  var needed: Size = 0
   for step in 0..men.size {
+    invariant needed <= ancestors.size
     invariant every i, man in men {
       if first <= i < first + step or i < first + step - men.size {
-        woman.lineage.has_any(man.lineage)
+        any id in ancestors[..needed] { man.lineage.has(id) }
       }
     }
 
     at = (first + step) % men.size
-    if not woman.lineage.has_any(men[at].lineage) { return at }
+    link = ancestors.find_where(id => men[at].lineage.has(id)) else return :found(at)
+    needed = max(needed, link + 1)
   }
 
-  none
+  :all_related(ancestors[..needed])
 }
 
 // Births don't change how the people before them are related.
