@@ -42,6 +42,7 @@ pub type Population {
   capacity: Size = 0,
 }
   claim @genomes.size == @people.size
+  claim @capacity <= 2 * @people.size
   claim @setup.chromosome_lengths.sum() <= 1 << 55
   claim every person in @people { person.group < @setup.founders.size }
   // **Coverage.**
@@ -102,6 +103,7 @@ spec fn is_child_of(
 
 // Creates the founders, who are generation 0, one group after another.
 export fn Population.new(setup: Setup) -> Population fails BadSetup uses nothing {
+  claim never panics
   claim succeeds
     == (setup.chromosome_lengths.size > 0 and setup.chromosome_lengths.sum() <= 1 << 55)
   claim if succeeds {
@@ -120,6 +122,8 @@ export fn Population.new(setup: Setup) -> Population fails BadSetup uses nothing
 // gives. Don't retry after an AnswerLost error, since the generation has been bred by then.
 export fn Population.breed(edit self, children: [Size], mixing: [MixingRate]) -> List<Size>
     fails CannotBreed | BadMixing uses nothing {
+  claim never panics except [out_of_generations]
+
   // **Repeatable.** A refusal changes nothing, and a success changes nobody who was born already.
   claim if fails { identical(self, old self) }
   claim (old @people).is_prefix_of(@people) and (old @genomes).is_prefix_of(@genomes)
@@ -184,7 +188,7 @@ export fn Population.breed(edit self, children: [Size], mixing: [MixingRate]) ->
   if children.size != group_count { fail :wrong_group_count(group_count, children.size) }
 
   // Each generation has its own stream of numbers, so a refused attempt uses up none.
-  generation = @generation + 1
+  generation = Size.of(@generation + 1) else out_of_generations()
   var rng = random.stream(@setup.seed, generation)
 
   adults = settle(@people, @first_adult, group_count, mixing, edit rng)
@@ -214,11 +218,18 @@ export fn Population.breed(edit self, children: [Size], mixing: [MixingRate]) ->
   ids
 }
 
+fn out_of_generations() -> never { panic("2^56 generations have been bred") }
+
 fn Population.conceive_all(
   self,
   births: [Person],
   edit rng: random.Rng,
 ) -> List<List<ChromosomePair>> {
+  proved require every child in births {
+    child.parents is some(couple) and couple.mother < @people.size and couple.father < @people.size
+  }
+
+  claim never panics
   claim result.size == births.size
   claim every genome in result { is_complete(genome, @setup.chromosome_lengths) }
   claim every i, child in births { is_child_of(result[i], child, @genomes, @setup) }

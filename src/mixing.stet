@@ -79,6 +79,8 @@ pub fn settle(
   rates: [MixingRate],
   edit rng: Rng,
 ) -> List<List<Size>> fails BadMixing {
+  proved require every person in people { person.group < group_count }
+  claim never panics
   claim succeeds == are_valid_rates(rates, group_count)
   claim if succeeds {
     result.size == group_count and is_settlement(result, people, first_adult, rates)
@@ -126,7 +128,7 @@ fn rates_by_source(rates: [MixingRate], group_count: Size) -> List<List<MixingRa
   }
 
   for group, leaving in rates_from {
-    if leaving.sum(rate => rate.per_million) > million { fail :rates_too_high(group) }
+    if leaving.sum(rate => i128(rate.per_million)) > million { fail :rates_too_high(group) }
   }
 
   rates_from
@@ -134,7 +136,7 @@ fn rates_by_source(rates: [MixingRate], group_count: Size) -> List<List<MixingRa
 
 // Each rate takes its own run of the million possible draws. The rest stay at home, and get none.
 fn destination(leaving: [MixingRate], draw: Int) -> Size? {
-  proved require draw >= 0
+  proved require 0 <= draw < million
   claim (result is none) == (draw >= leaving.sum(rate => rate.per_million))
   claim if result is some(group) {
     any rate in leaving { rate.to == group and rate.per_million > 0 }
