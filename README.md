@@ -81,11 +81,11 @@ These hold for every setup, seed and series of calls.
 - **True shares.** A share's count of positions is the total length of the person's segments from that group's founders, and the counts add up to the whole genome.
 - **True sharing.** Both people have each segment that's reported as shared. Wherever a copy of one's has the same origin as a copy of the other's, that position is reported exactly once for those two copies, so the lengths add up to the number of such matches. The segments come by chromosome, then by sides, and then by position.
 - **Family trees** hold the person and their ancestors within the given generations, each once and in order of id, and nobody else.
-- `new`, `genome`, `family_tree`, `ancestry` and `shared_segments` never panic, and `breed` only does after 2^56 generations.
+- `new`, `genome`, `family_tree`, `ancestry` and `shared_segments` never panic, and `breed` only does after 2^56 generations. None of them loops forever.
 
 ### Where the proofs stop
 - They say what may come of chance, and not how likely it is. A library that never crossed over, or gave all of a group's children to one couple, would meet them. The tests below cover that.
-- They're about calls that finish. They don't rule out running out of memory or time.
+- They don't say how much memory or time a call takes. Without a memory limit, a population that's too large for the machine ends the process.
 - They end at the library's edge, and don't cover the passing of values to and from Rust.
 
 ### Checked at run time

@@ -104,6 +104,7 @@ spec fn is_child_of(
 // Creates the founders, who are generation 0, one group after another.
 export fn Population.new(setup: Setup) -> Population fails BadSetup uses nothing {
   claim never panics
+  claim terminates
   claim succeeds
     == (setup.chromosome_lengths.size > 0 and setup.chromosome_lengths.sum() <= 1 << 55)
   claim if succeeds {
@@ -123,6 +124,7 @@ export fn Population.new(setup: Setup) -> Population fails BadSetup uses nothing
 export fn Population.breed(edit self, children: [Size], mixing: [MixingRate]) -> List<Size>
     fails CannotBreed | BadMixing uses nothing {
   claim never panics except [out_of_generations]
+  claim terminates
 
   // **Repeatable.** A refusal changes nothing, and a success changes nobody who was born already.
   claim if fails { identical(self, old self) }
@@ -259,6 +261,7 @@ export fn Population.people(self) -> List<Person> {
 export fn Population.family_tree(self, id: Size, generations: Size) -> List<Relative>
     fails UnknownPerson {
   claim never panics
+  claim terminates
   claim succeeds == (id < @people.size)
   claim if succeeds {
     every i in 1..result.size { result[i - 1].id < result[i].id }
@@ -282,6 +285,7 @@ export fn Population.family_tree(self, id: Size, generations: Size) -> List<Rela
 // Returns a person's segments, as a pair of copies for each chromosome.
 export fn Population.genome(self, id: Size) -> List<ChromosomePair> fails UnknownPerson {
   claim never panics
+  claim terminates
   claim if id < @people.size { succeeds and result == @genomes[id] } else { fails }
 
   // **Origins.**
@@ -299,6 +303,7 @@ export fn Population.genome(self, id: Size) -> List<ChromosomePair> fails Unknow
 // Returns a person's true ancestry, as a share for each founding group.
 export fn Population.ancestry(self, id: Size) -> List<Share> fails UnknownPerson {
   claim never panics
+  claim terminates
   claim succeeds == (id < @people.size)
 
   // **True shares.**
@@ -321,6 +326,7 @@ export fn Population.ancestry(self, id: Size) -> List<Share> fails UnknownPerson
 export fn Population.shared_segments(self, first: Size, second: Size) -> List<SharedSegment>
     fails UnknownPerson {
   claim never panics
+  claim terminates
   claim succeeds == (first < @people.size and second < @people.size)
 
   // **True sharing.**
