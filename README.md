@@ -93,7 +93,8 @@ A length or a spacing of 0, or a single rate over a million, is rejected before 
 
 ## What's only tested
 - That copies really are shuffled: crossovers come independently and at the setup's spacing, either copy is as likely to be passed on, and siblings share half on average.
-- That each possible couple is as likely to form, that each couple is as likely to get a child, and that adults move at the mixing rates.
+- That among unrelated adults each couple is as likely to form, and that birth order favors no man when some are ruled out. The limit on relatives makes some possible couples likelier than others.
+- That each couple is as likely to get a child, and that adults move at the mixing rates.
 - That a seed gives the same population each time, and that different generations and seeds don't repeat each other's draws. The compiler checks that `new` and `breed` use no clock and no outside randomness.
 - That `TooLarge` leaves the population as it was, and that `AnswerLost` leaves it with the whole new generation.
 - The shares' fractions, that no segment is split needlessly, and the details of refusals other than `breed`'s `CannotBreed`.

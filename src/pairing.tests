@@ -68,7 +68,7 @@ test "nobody has two partners, or a related one, or is left single needlessly" (
   }
 }
 
-test "each possible couple is as likely" {
+test "among unrelated adults, each couple is as likely" {
   people = [founder(:female), founder(:female), founder(:female), founder(:male), founder(:male)]
   var rng = random.new(1), counts = Map<(Size, Size), Int>()
   for _ in 0..3000 {
@@ -79,4 +79,30 @@ test "each possible couple is as likely" {
 
   // That's four standard deviations on each side.
   expect counts.size == 6 and counts.all((_, count) => 896 <= count <= 1104)
+}
+
+// Returns how often each couple forms among these adults, in 4000 pairings that keep siblings
+// apart.
+fn couple_counts(adults: [Size]) -> Map<(Size, Size), Int> {
+  var rng = random.new(1), counts = Map<(Size, Size), Int>()
+  for _ in 0..4000 {
+    for couple in pair_up(family, adults, 1, edit rng) {
+      counts.increment((couple.mother, couple.father))
+    }
+  }
+
+  counts
+}
+
+test "a man gains nothing by coming just after a woman's brothers" {
+  counts = couple_counts([4, 5, 6, 7, 3])
+  expect counts.size == 2 and counts.all((_, count) => 1874 <= count <= 2126)
+}
+
+test "a couple is less likely if another woman has no other choice" {
+  // 4 can only take 7, and 0 can take 6 or 7. It takes two tosses of a coin for 0 to get 7.
+  counts = couple_counts([0, 4, 6, 7])
+  expect counts.size == 3
+  expect 890 <= counts[(0, 7)] <= 1110
+  expect counts[(0, 6)] == 4000 - counts[(0, 7)] and counts[(4, 7)] == counts[(0, 6)]
 }
