@@ -10,14 +10,16 @@ fn origin_at(copy: &[Segment], position: usize) -> Origin {
     copy[copy.partition_point(|segment| segment.end <= position)].origin
 }
 
-fn assert_inherited(copy: &[Segment], parent: &ChromosomePair, length: usize) {
+fn assert_covered(copy: &[Segment], length: usize) {
     let mut end = 0;
     for segment in copy {
         assert!(segment.start == end && segment.start < segment.end);
         end = segment.end;
     }
     assert_eq!(end, length);
+}
 
+fn assert_inherited(copy: &[Segment], parent: &ChromosomePair) {
     // No origin changes anywhere else, so these positions stand for them all.
     for segment in copy.iter().chain(&parent.maternal).chain(&parent.paternal) {
         let choices = [&parent.maternal, &parent.paternal].map(|own| origin_at(own, segment.start));
@@ -29,8 +31,9 @@ fn parents(people: &[Person], id: usize) -> Vec<usize> {
     people[id].parents.map_or(vec![], |parents| vec![parents.mother, parents.father])
 }
 
-fn grandparents(people: &[Person], id: usize) -> BTreeSet<usize> {
-    parents(people, id).into_iter().flat_map(|parent| parents(people, parent)).collect()
+fn parents_and_grandparents(people: &[Person], id: usize) -> BTreeSet<usize> {
+    let own = parents(people, id);
+    own.iter().flat_map(|&parent| parents(people, parent)).chain(own.clone()).collect()
 }
 
 #[test]
@@ -39,18 +42,23 @@ fn the_rules_hold_for_two_thousand_people_over_ten_generations() -> Result<()> {
     let people = population.people()?;
     assert_eq!(people.len(), 22_000);
 
-    for (id, person) in people.iter().enumerate().skip(2000) {
-        let couple = person.parents.unwrap();
-        assert!(
-            grandparents(&people, couple.mother).is_disjoint(&grandparents(&people, couple.father))
-        );
+    for (id, person) in people.iter().enumerate() {
+        let genome = population.genome(id)?;
+        for (i, length) in human_lengths().into_iter().enumerate() {
+            assert_covered(&genome[i].maternal, length);
+            assert_covered(&genome[i].paternal, length);
+        }
 
-        let child = population.genome(id)?;
+        assert_eq!(person.parents.is_none(), id < 2000);
+        let Some(couple) = person.parents else { continue };
+        let hers = parents_and_grandparents(&people, couple.mother);
+        assert!(hers.is_disjoint(&parents_and_grandparents(&people, couple.father)));
+
         let (mother, father) =
             (population.genome(couple.mother)?, population.genome(couple.father)?);
-        for (i, length) in human_lengths().into_iter().enumerate() {
-            assert_inherited(&child[i].maternal, &mother[i], length);
-            assert_inherited(&child[i].paternal, &father[i], length);
+        for (i, pair) in genome.iter().enumerate() {
+            assert_inherited(&pair.maternal, &mother[i]);
+            assert_inherited(&pair.paternal, &father[i]);
         }
     }
 
