@@ -47,7 +47,7 @@ fn main() -> Result<(), Box<dyn std::error::Error>> {
 | `Population::new(&setup)` | Creates the founders. People, groups and chromosomes are all numbered from 0. |
 | `breed(&children, &mixing)` | Breeds one generation, with that many children in each group, and returns their ids. Sizes and rates may differ each time, as for a bottleneck or a single wave of migration. |
 | `people()` | The whole pedigree: everyone's generation, group, sex and parents. |
-| `family_tree(id, generations)` | One person and their ancestors. |
+| `family_tree(id, generations)` | One person and their ancestors. For the whole tree, pass the person's own `generation`. |
 | `genome(id)` | The segments of both copies of each chromosome. A segment runs from `start` up to but not including `end`, and its origin is one of a founder's two copies. |
 | `ancestry(id)` | The share from each founding group, as an exact count of positions and as a fraction. |
 | `shared_segments(a, b)` | Where a copy of one person's and a copy of the other's have the same origin. A shared stretch that changes origin partway comes as several segments that touch, so join those before you compare lengths with a detector's. |
@@ -89,7 +89,7 @@ These hold for every setup, seed and series of calls.
 - They end at the library's edge, and don't cover the passing of values to and from Rust.
 
 ### Checked at run time
-A length or a spacing of 0, or a single rate over a million, is rejected before the call begins.
+A length or a spacing of 0, a single rate over a million, or any number but the seed that's over 2^56, is rejected before the call begins, as `InvalidArgument`. So `usize::MAX` can't stand for "no limit".
 
 ## What's only tested
 - That copies really are shuffled: crossovers come independently and at the setup's spacing, either copy is as likely to be passed on, and siblings share half on average.

@@ -1,6 +1,6 @@
 //! How a bad request reaches a caller in Rust.
 use stet_ancestors::stet::{Error, ErrorKind, Limits};
-use stet_ancestors::{BadSetup, Population, Setup, UnknownPerson};
+use stet_ancestors::{BadSetup, MixingRate, Population, Setup, UnknownPerson};
 
 fn setup(chromosome_lengths: &[usize]) -> Setup {
     Setup::with_defaults(vec![2, 2], chromosome_lengths.to_vec(), 1, 7)
@@ -17,9 +17,28 @@ fn a_bad_setup_arrives_as_its_own_type() {
 fn a_length_of_zero_is_rejected() {
     let no_spacing = Setup { crossover_spacing: 0, ..setup(&[10]) };
     for setup in [setup(&[10, 0]), no_spacing] {
-        let error = Population::new(&setup).unwrap_err();
-        assert!(matches!(error, Error::Call(call) if call.kind == ErrorKind::InvalidArgument));
+        assert!(is_rejected(Population::new(&setup)));
     }
+}
+
+fn is_rejected<T, F>(answer: Result<T, Error<F>>) -> bool {
+    matches!(answer, Err(Error::Call(call)) if call.kind == ErrorKind::InvalidArgument)
+}
+
+#[test]
+fn a_number_out_of_range_is_rejected_and_changes_nothing() {
+    let mut population = Population::new(&setup(&[10])).unwrap();
+    for too_large in [(1 << 56) + 1, usize::MAX] {
+        assert!(is_rejected(Population::new(&Setup { cousin_limit: too_large, ..setup(&[10]) })));
+        assert!(is_rejected(population.family_tree(0, too_large)));
+        assert!(is_rejected(population.genome(too_large)));
+        assert!(is_rejected(population.breed(&[too_large, 1], &[])));
+    }
+
+    let too_likely = MixingRate { from: 0, to: 1, per_million: 1_000_001 };
+    assert!(is_rejected(population.breed(&[1, 1], &[too_likely])));
+    assert_eq!(population.breed(&[1, 1], &[]).unwrap(), [4, 5]);
+    assert_eq!(population.family_tree(4, 1 << 56).unwrap().len(), 3);
 }
 
 #[test]
