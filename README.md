@@ -50,7 +50,7 @@ fn main() -> Result<(), Box<dyn std::error::Error>> {
 | `family_tree(id, generations)` | One person and their ancestors. For the whole tree, pass the person's own `generation`. |
 | `genome(id)` | The segments of both copies of each chromosome. A segment runs from `start` up to but not including `end`, and its origin is one of a founder's two copies. |
 | `ancestry(id)` | The share from each founding group, as an exact count of positions and as a fraction. |
-| `shared_segments(a, b)` | Where a copy of one person's and a copy of the other's have the same origin. A shared stretch that changes origin partway comes as several segments that touch, so join those before you compare lengths with a detector's. |
+| `shared_segments(a, b)` | Where a copy of one person's and a copy of the other's have the same origin. A shared stretch comes as several segments that touch if its origin changes partway, or if it goes on in a person's other copy. Relatives who share both copies get a position more than once. So before you compare lengths with a detector that can't tell copies apart, sort each chromosome's segments by `start`, and join those that touch or overlap. |
 
 In each generation, adults first move between groups. A mixing rate is an adult's chance of moving, in parts per million. Then each group's women and men pair at random, and each child goes to a random couple. With a `cousin_limit` of n, partners have no ancestor in common within n generations: 0 allows siblings, 1 first cousins, and 2 second cousins. If a group is to have children and has no such couple, `breed` fails with `NoCouple` and changes nothing. [NOTES.md](NOTES.md) has the finer rules.
 

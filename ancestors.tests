@@ -221,3 +221,13 @@ test "pairing keeps pace with a large generation that came through a bottleneck"
   // A few newcomers, who are related to none of them, are enough.
   expect population.breed([1, 0], [MixingRate { from: 1, to: 0, per_million: 100_000 }]) succeeds
 }
+
+test "a stretch that's shared with a parent goes on in their other copy" {
+  var population =
+    Population.new(Setup { ..setup_with([2]), chromosome_lengths: [4], crossover_spacing: 1 })
+  _ = population.breed([1], [])
+
+  // The whole chromosome is shared, but its pieces don't come in order of position.
+  starts = population.shared_segments(2, 0).map(item => item.segment.start)
+  expect starts == [0, 2, 1, 3] or starts == [1, 3, 0, 2]
+}
