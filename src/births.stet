@@ -83,6 +83,7 @@ pub fn plan_births(
           == if other < group { wanted } else if other == group { index } else { 0 }
       }
 
+      // A group is refused at its first child, or not at all.
       invariant index == 0 or not couples.is_empty()
       invariant every child in births {
         child.group <= group
