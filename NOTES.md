@@ -1,7 +1,7 @@
 # Notes
 
 ## Open questions about the spec
-- **How is "closer than the configured limit" measured?** We count cousins: with a limit of n, partners have no ancestor in common within n generations. Only the nearest link counts, so a limit of 1 allows double first cousins, who share as much as half siblings do. From four founders, every couple is that close from the third generation of children on. A limit on the kinship coefficient would refuse them.
+- **How is "closer than the configured limit" measured?** We count cousins: with a limit of n, partners have no ancestor in common within n generations. Only the nearest link counts, so a limit of 1 allows double first cousins, who share as much as half siblings do. With four founders, couples are that close from their grandchildren on. A limit on the kinship coefficient would refuse them.
 - **What is a mixing rate?** We take it as the chance that an adult leaves one group for another before pairing. It isn't the share of the receiving group's parents who are newcomers, which also depends on the groups' sizes. A rate of 20% from 1,000 people into 100 gives their children 67% of their ancestry from the newcomers, and from 100 into 1,000 it gives 2%.
 - **What is "inherited in common"?** We take it as the same position from the same chromosome copy of the same founder. Founders count as unrelated.
 - **Should a generation be refused by bad luck?** Moves are drawn once, and may leave a small group with no couple. With two groups of 4 and a rate of 20%, that refuses 8% of seeds. Drawing again would let them through, but fewer adults would then move than the rates say.

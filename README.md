@@ -85,7 +85,7 @@ These hold for every setup, seed and series of calls.
 
 ### Where the proofs stop
 - They say what may come of chance, and not how likely it is. A library that never crossed over, or gave all of a group's children to one couple, would meet them. The tests below cover that.
-- They don't say how much memory or time a call takes. Without a memory limit, a population that's too large for the machine ends the process.
+- They don't say how much memory or time a call takes. Without a memory limit, a population that's too large for the machine can end the process.
 - They end at the library's edge, and don't cover the passing of values to and from Rust.
 
 ### Checked at run time
