@@ -1,28 +1,27 @@
 # Notes
 
 ## Open questions about the spec
-- **How is "closer than the configured limit" measured?** We count cousins: with a limit of n, partners have no ancestor in common within n generations. Only the nearest link counts, so a limit of 1 allows double first cousins, who share as much as half siblings do. With four founders, couples are that close from their grandchildren on. A limit on the kinship coefficient would refuse them.
-- **What is a mixing rate?** We take it as the chance that an adult leaves one group for another before pairing. It isn't the share of the receiving group's parents who are newcomers, which also depends on the groups' sizes. A rate of 20% from 1,000 people into 100 gives their children 67% of their ancestry from the newcomers, and from 100 into 1,000 it gives 2%.
-- **What is "inherited in common"?** We take it as the same position from the same chromosome copy of the same founder. Founders count as unrelated.
-- **Should a generation be refused by bad luck?** Moves are drawn once, and may leave a small group with no couple. With two groups of 4 and a rate of 20%, that refuses 8% of seeds. Drawing again would let them through, but fewer adults would then move than the rates say.
-- **Should the library have a memory cap of its own?** The spec gives no size, so there's only the Rust caller's limit, which is soft (README.md, Size). A cap on the number of segments would be exact. And if `breed` returned a range of ids in place of a list, a tiny limit couldn't lose its answer. Both would change the calls.
+None.
 
 ## Rules that must always hold
 1. **Coverage.** A person's segments cover each chromosome copy exactly, without gaps or overlaps.
 2. **Inheritance.** Every position of a child's copy comes from the same position in one of that parent's two copies.
-3. **Relatives.** Pairing never joins relatives closer than the configured limit. Each adult has at most one partner, so there are no half siblings.
+3. **Relatives.** No couple, ordered or random, is closer than the configured limit. Only adults who are named in orders have more than one partner.
 4. **True shares.** A person's ancestry shares are what their segments say, and add up to their whole genome.
 5. **True sharing.** The segments reported for two people are all that they inherited in common, and nothing else. No position is reported twice for the same two copies.
 6. **Repeatable.** The same inputs and seed give the same population, and a refused request changes nothing.
 7. **Founders.** The founders are in the setup's groups, and each of their copies is labeled with their own id and its own side.
 8. **Origins.** Every segment of a person's names a founder, who is that person or one of their ancestors.
-9. **Generations.** Each group gets the number of children asked for. Generations don't overlap, and only the newest one pairs.
-10. **Refusals.** A valid request to breed is refused only if a group that's to have children has no possible couple.
+9. **Generations.** Each group gets the number of children asked for, counting its ordered ones. Generations don't overlap, and only the newest one pairs.
+10. **Refusals.** A valid request to breed is refused only if a group that's to have more children than its orders give has no possible couple among the adults whom no order names.
+11. **Orders.** Each order gets exactly its children, from the parents that it names, and those parents have no children but the ordered ones.
+12. **True kinship.** The possible partners and the nearest shared ancestors are exactly what the pedigree says.
 
 ## Other rules
-- A generation with no children ends the population.
+- A generation with no children ends the population. Nobody is of the newest generation after that.
+- Founders count as unrelated. Two people inherited a position in common if both have it from the same copy of the same founder.
 - Women and men are born in turn through each generation, starting with a woman. So a group's numbers of each differ by at most one at birth.
-- Each child's couple is drawn afresh, so families vary in size, and a couple may have no children.
+- The couple of each child who wasn't ordered is drawn afresh, so families vary in size, and a random couple may have no children.
 - Each woman takes the first suitable man that she finds. Some adults may stay single where a cleverer matching would have paired them.
 - An adult moves at most once, by the rates of the group that they were born in. Their `group` stays that one, and their children get the group where they settled.
 - A group may start with no founders and be settled later. Its ancestry share is always 0.
@@ -30,5 +29,19 @@
 - All chromosomes are autosomes, and nothing mutates. Crossovers are independent, and equally likely everywhere and in both sexes.
 - Neighboring segments of a copy never have the same origin.
 - A person may be compared with themselves. Each copy then matches itself whole, and matches the other wherever both have the same origin.
-- The same request is refused in the same way again, since a refusal doesn't advance the random numbers. Change the numbers of children, the rates or the seed.
+- The same request is refused in the same way again, since a refusal doesn't advance the random numbers. Change the numbers of children, the rates, the orders or the seed.
+- An order changes the draws for the whole generation. So under the same seed, the other families differ from those that would have been bred without it.
 - There has to be a chromosome, each has at least one position, and together they have at most 2^55, so that shares can be counted exactly.
+
+### Orders
+- An order names a woman and a man of the newest generation, from any groups and whatever the rates, the group where their children are born, and how many they have. An adult may be in several orders, with the same partner or others.
+- One shared ancestor within the limit bars a couple, so a limit of 1 bars half siblings too.
+- Adults who are named in an order neither move nor pair at random.
+- Within a group, ordered children get the first ids, in the list's order. The rest of the group's number go to its random couples.
+- With no orders, a seed gives just what `breed` gives.
+- A wrong number of groups and bad rates are refused first, then the first bad order, and last a group that needs a random couple and has none.
+- A bad order is refused with its place in the list, from 0, and the first of these reasons that applies, taking the mother before the father within each: an unknown person, a parent who isn't of the newest generation, a parent of the wrong sex, an unknown group, no children, parents too closely related (naming their shared ancestor with the highest id), and taking its group's ordered children past that group's number.
+
+### Kinship
+- An adult's possible partners are everyone, in any group, with whom they could be ordered a child, in order of id. An unknown person is refused, and so is one of an earlier generation.
+- Two people's nearest shared ancestors are everyone who is in both family trees of the given depth and has no child who is in both, in order of id. A person counts as their own ancestor. Each comes with how many generations they are above each of the two. An unknown person is refused.
