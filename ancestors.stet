@@ -186,38 +186,67 @@ export fn Population.breed(edit self, children: [Size], mixing: [MixingRate]) ->
     }
   }
 
+  next = @next_generation(children, mixing)
+  ids = @ids_of(next)
+  @admit(next)
+  ids
+}
+
+// A generation that's ready to join the population. A host loses the whole population if a memory
+// limit is reached after the first write to it, and any call that edits is a write. So an export
+// allocates all of this, and its own answer, before it calls `admit`.
+data NextGeneration {
+  number: Size,
+  people: List<Person>,
+  genomes: List<List<ChromosomePair>>,
+  // This is none if the population has room already.
+  room: Room?,
+}
+
+// Empty lists that can each grow to this capacity without allocating.
+data Room { capacity: Size, people: List<Person>, genomes: List<List<ChromosomePair>> }
+
+fn Population.next_generation(self, children: [Size], mixing: [MixingRate]) -> NextGeneration
+    fails CannotBreed | BadMixing {
   group_count = @setup.founders.size
   if children.size != group_count { fail :wrong_group_count(group_count, children.size) }
 
   // Each generation has its own stream of numbers, so a refused attempt uses up none.
-  generation = Size.of(@generation + 1) else out_of_generations()
-  var rng = random.stream(@setup.seed, generation)
+  number = Size.of(@generation + 1) else out_of_generations()
+  var rng = random.stream(@setup.seed, number)
 
   adults = settle(@people, @first_adult, group_count, mixing, edit rng)
   proof couples_without_mixing(self, adults, mixing)
-  births = plan_births(@people, adults, children, generation, @setup.cousin_limit, edit rng)
+  births = plan_births(@people, adults, children, number, @setup.cousin_limit, edit rng)
   genomes = @conceive_all(births, edit rng)
-  proof births_keep_limit(@people, births, @setup.cousin_limit)
+  NextGeneration { number, room: @room_to_add(births.size), people: births, genomes }
+}
 
-  first_child = @people.size
-  ids = List.filled_by(births.size, index => Size(first_child + index))
+fn Population.room_to_add(self, count: Size) -> Room? {
+  total = @people.size + count
+  if total <= @capacity { return none }
+  capacity: Size = max(total, 2 * @capacity)
+  Room { capacity, people: room_for(capacity), genomes: room_for(capacity) }
+}
 
-  // A host loses the whole population if a memory limit is reached after the first write to it. So
-  // everything is allocated before that, and in this function, since a call that edits is a write.
-  total = first_child + births.size
-  if total > @capacity {
-    capacity: Size = max(total, 2 * @capacity)
-    people_room = room_for<Person>(capacity)
-    genomes_room = room_for<List<ChromosomePair>>(capacity)
-    move_into(edit @people, people_room)
-    move_into(edit @genomes, genomes_room)
-    @capacity = capacity
+fn Population.ids_of(self, next: NextGeneration) -> List<Size> {
+  List.filled_by(next.people.size, index => Size(@people.size + index))
+}
+
+// Makes `next` the newest generation. It mustn't allocate.
+fn Population.admit(edit self, take next: NextGeneration) {
+  NextGeneration { number, people, genomes, room } = take next
+  proof births_keep_limit(@people, people, @setup.cousin_limit)
+
+  if take room is some(spare) {
+    @capacity = spare.capacity
+    move_into(edit @people, take spare.people)
+    move_into(edit @genomes, take spare.genomes)
   }
 
-  @people.append(births)
+  (@generation, @first_adult) = (number, @people.size)
+  @people.append(people)
   @genomes.append(genomes)
-  (@generation, @first_adult) = (generation, first_child)
-  ids
 }
 
 fn out_of_generations() -> never { panic("2^56 generations have been bred") }
