@@ -82,6 +82,17 @@ pub spec fn are_unrelated(people: [Person], a: Int, b: Int, generations: Int) ->
   }
 }
 
+// `ancestor` is in both people's family trees of this depth.
+pub spec fn is_shared_ancestor(
+  people: [Person],
+  a: Int,
+  b: Int,
+  ancestor: Int,
+  generations: Int,
+) -> Bool {
+  descends(people, a, ancestor, generations) and descends(people, b, ancestor, generations)
+}
+
 // Returns the person and their ancestors, up to this many generations back. It goes a generation at
 // a time, so an ancestor who's reached by many lines is only followed once.
 pub fn lineage(people: [Person], person: Size, generations: Size) -> Set<Size> {
@@ -115,6 +126,18 @@ pub fn lineage(people: [Person], person: Size, generations: Size) -> Set<Size> {
   }
 
   found
+}
+
+// Returns everyone who is in both people's lineages.
+pub fn shared_lineage(people: [Person], a: Size, b: Size, generations: Size) -> Set<Size> {
+  proved require a < people.size, b < people.size, has_separate_generations(people)
+  claim every id: Size {
+    result.has(id) == is_shared_ancestor(people, a, b, id, generations)
+  }
+
+  claim every id in result { id < people.size }
+
+  lineage(people, a, generations).intersection(lineage(people, b, generations))
 }
 
 fn parents_of(people: [Person], children: Set<Size>) -> Set<Size> {

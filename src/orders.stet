@@ -1,0 +1,152 @@
+// Families that a laboratory asks for by name.
+import ./pairing { may_pair }
+import ./pedigree {
+  Parents, Person, has_separate_generations, is_of_generation, is_shared_ancestor, shared_lineage,
+}
+
+// This mother and father are to have this many children, who are born in `group`.
+pub data Order { mother: Size, father: Size, group: Size, children: Size }
+
+// The first order that can't be filled, by its place in the list, which counts from 0.
+pub data BadOrder { place: Size, reason: OrderProblem }
+
+// An order is refused for the first of these that applies, and within each the mother comes first.
+pub type OrderProblem =
+  | unknown_person(id: Size)
+  // This parent is of an earlier generation than the newest.
+  | not_newest(id: Size)
+  | wrong_sex(id: Size)
+  | unknown_group(group: Size)
+  | no_children
+  // Of the ancestors whom the parents share within the limit, this one has the highest id.
+  | too_close(ancestor: Size)
+  // With the orders before it, it gives this group more children than the group is to have.
+  | too_many(group: Size)
+
+BadOrder is Shown {
+  fn text(self) -> Text {
+    why = match @reason {
+      :unknown_person(id) => "there's no person {id}"
+      :not_newest(id) => "person {id} isn't of the newest generation"
+      :wrong_sex(id) => "person {id} is of the wrong sex"
+      :unknown_group(group) => "there's no group {group}"
+      :no_children => "it has no children"
+      :too_close(ancestor) => "its parents are too closely related, through person {ancestor}"
+      :too_many(group) => "it takes group {group} past its number of children"
+    }
+
+    "order {@place} can't be filled: {why}"
+  }
+}
+
+// How many children the orders give this group.
+pub spec fn ordered_in(orders: [Order], group: Int) -> Int {
+  orders.sum(order => if order.group == group { order.children } else { 0 })
+}
+
+// These two are adults, and are allowed to have a child together.
+pub spec fn may_order(people: [Person], newest: Int, couple: Parents, cousin_limit: Int) -> Bool {
+  is_of_generation(people, couple.mother, newest)
+    and is_of_generation(people, couple.father, newest)
+    and may_pair(people, couple, cousin_limit)
+}
+
+pub spec fn couple_of(order: Order) -> Parents {
+  Parents { mother: order.mother, father: order.father }
+}
+
+// Each order is for a possible couple and some children, and each group's number has room for them.
+pub spec fn are_valid_orders(
+  orders: [Order],
+  people: [Person],
+  newest: Int,
+  children: [Size],
+  cousin_limit: Int,
+) -> Bool {
+  every order in orders {
+    may_order(people, newest, couple_of(order), cousin_limit)
+      and order.group < children.size
+      and order.children > 0
+  } and every group, count in children { ordered_in(orders, group) <= count }
+}
+
+// The orders before the one that's refused are valid, and the reason is true of that one.
+pub spec fn is_first_bad_order(
+  refusal: BadOrder,
+  orders: [Order],
+  people: [Person],
+  newest: Int,
+  children: [Size],
+  cousin_limit: Int,
+) -> Bool {
+  if refusal.place >= orders.size { return false }
+  earlier = orders[..refusal.place]
+  Order { mother, father, group, children: count } = orders[refusal.place]
+  are_valid_orders(earlier, people, newest, children, cousin_limit) and match refusal.reason {
+    :unknown_person(id) => (id == mother or id == father) and id >= people.size
+    :not_newest(id) => (id == mother or id == father) and not is_of_generation(people, id, newest)
+    :wrong_sex(id) => id < people.size
+      and id == if people[id].sex == :male { mother } else { father }
+    :unknown_group(named) => named == group and group >= children.size
+    :no_children => count == 0
+    :too_close(ancestor) => is_shared_ancestor(people, mother, father, ancestor, cousin_limit)
+      and every other: Size {
+        if is_shared_ancestor(people, mother, father, other, cousin_limit) { other <= ancestor }
+      }
+    :too_many(named) => named == group
+      and group < children.size
+      and ordered_in(earlier, group) + count > children[group]
+  }
+}
+
+// `newest` is the adults' generation, and `children` has each group's number.
+pub fn check_orders(
+  orders: [Order],
+  people: [Person],
+  newest: Size,
+  children: [Size],
+  cousin_limit: Size,
+) fails BadOrder {
+  proved require has_separate_generations(people)
+  claim never panics
+  claim succeeds == are_valid_orders(orders, people, newest, children, cousin_limit)
+  claim if fails e {
+    is_first_bad_order(e, orders, people, newest, children, cousin_limit)
+  }
+
+  var unordered = copy children
+  for place, order in orders {
+    if problem_with(order, people, newest, unordered, cousin_limit) is some(reason) {
+      fail BadOrder { place, reason }
+    }
+
+    unordered[order.group] -= order.children
+  }
+}
+
+// `unordered` has how many of each group's children no earlier order has taken.
+fn problem_with(
+  order: Order,
+  people: [Person],
+  newest: Size,
+  unordered: [Size],
+  cousin_limit: Size,
+) -> OrderProblem? {
+  proved require has_separate_generations(people)
+
+  Order { mother, father, group, children } = order
+  if mother >= people.size { return :unknown_person(mother) }
+  if father >= people.size { return :unknown_person(father) }
+  if people[mother].generation != newest { return :not_newest(mother) }
+  if people[father].generation != newest { return :not_newest(father) }
+  if people[mother].sex != :female { return :wrong_sex(mother) }
+  if people[father].sex != :male { return :wrong_sex(father) }
+  if group >= unordered.size { return :unknown_group(group) }
+  if children == 0 { return :no_children }
+  if shared_lineage(people, mother, father, cousin_limit).keys().max() is some(ancestor) {
+    return :too_close(ancestor)
+  }
+
+  if children > unordered[group] { return :too_many(group) }
+  none
+}

@@ -1,0 +1,88 @@
+import ./pedigree { Sex }
+
+fn founder(sex: Sex) -> Person { Person { generation: 0, group: 0, sex, parents: none } }
+
+fn child(sex: Sex, mother: Size, father: Size) -> Person {
+  Person { generation: 1, group: 0, sex, parents: Parents { mother, father } }
+}
+
+const family: List<Person> = [
+  founder(:female),
+  founder(:male),
+  founder(:female),
+  founder(:male),
+  child(:female, 2, 1),
+  child(:male, 2, 1),  // 5 is the brother of 4.
+  child(:male, 0, 1),  // 6 is her half brother.
+  child(:male, 0, 3),  // 7 is no relative of hers.
+]
+
+// Checks one order for two groups, which are to have 3 children and none.
+fn problem(mother: Size, father: Size, group: Size, children: Size) -> OrderProblem? {
+  check_orders([Order { mother, father, group, children }], family, 1, [3, 0], 1) catch e {
+    return e.reason
+  }
+
+  none
+}
+
+// Each row mends what the one before it was refused for, and is wrong in every later way it can be.
+test problem {
+  9, 8, 2, 0 => :unknown_person(9)
+  1, 8, 2, 0 => :unknown_person(8)
+  1, 0, 2, 0 => :not_newest(1)
+  5, 0, 2, 0 => :not_newest(0)
+  5, 4, 2, 0 => :wrong_sex(5)
+  4, 4, 2, 0 => :wrong_sex(4)
+  4, 5, 2, 0 => :unknown_group(2)
+  4, 5, 1, 0 => :no_children
+  4, 5, 1, 4 => :too_close(2)
+  4, 6, 1, 4 => :too_close(1)
+  4, 7, 1, 4 => :too_many(1)
+  4, 7, 0, 4 => :too_many(0)
+  4, 7, 0, 3 => none
+}
+
+test "a limit of 0 lets siblings be ordered a child" {
+  expect check_orders(
+    [Order { mother: 4, father: 5, group: 0, children: 1 }],
+    family,
+    1,
+    [1],
+    0,
+  ) succeeds
+}
+
+// Checks orders for one couple, which are written as (group, children).
+fn check_sizes(sizes: [(Size, Size)], numbers: [Size]) {
+  orders = sizes.map(((group, children)) => Order { mother: 4, father: 7, group, children })
+  check_orders(orders, family, 1, numbers, 1)
+}
+
+test "each group's orders add up, and the first one past its number is refused" {
+  expect check_sizes([(0, 2), (1, 2), (0, 1)], [3, 2]) succeeds
+  expect check_sizes([(0, 2), (1, 2), (0, 2), (2, 0)], [3, 2]) fails BadOrder {
+    place: 2,
+    reason: :too_many(0),
+  }
+}
+
+test "the largest orders don't overflow" {
+  most: Size = 1 << 56
+  expect check_sizes(List.filled(300, (Size(0), most)), [most]) fails BadOrder {
+    place: 1,
+    reason: :too_many(0),
+  }
+}
+
+fn message(reason: OrderProblem) -> Text { "{BadOrder { place: 3, reason }}" }
+
+test message {
+  :unknown_person(9) => "order 3 can't be filled: there's no person 9"
+  :not_newest(1)     => "order 3 can't be filled: person 1 isn't of the newest generation"
+  :wrong_sex(5)      => "order 3 can't be filled: person 5 is of the wrong sex"
+  :unknown_group(2)  => "order 3 can't be filled: there's no group 2"
+  :no_children       => "order 3 can't be filled: it has no children"
+  :too_close(2)      => "order 3 can't be filled: its parents are too closely related, through person 2"
+  :too_many(1)       => "order 3 can't be filled: it takes group 1 past its number of children"
+}
