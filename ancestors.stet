@@ -168,7 +168,7 @@ export fn Population.breed(edit self, children: [Size], mixing: [MixingRate]) ->
 
   claim if is_valid {
     last settle returned adults
-      and is_settlement(adults, old @people, old @first_adult, mixing)
+      and is_settlement(adults, old @people, old @first_adult, mixing, [])
       and if any group in 0..groups {
         lacks_couple(old @people, adults, children, @setup.cousin_limit, group)
       } {
@@ -215,7 +215,7 @@ fn Population.next_generation(self, children: [Size], mixing: [MixingRate]) -> N
   number = Size.of(@generation + 1) else out_of_generations()
   var rng = random.stream(@setup.seed, number)
 
-  adults = settle(@people, @first_adult, group_count, mixing, edit rng)
+  adults = settle(@people, @first_adult, group_count, mixing, [], edit rng)
   proof couples_without_mixing(self, adults, mixing)
   births = plan_births(@people, adults, children, number, @setup.cousin_limit, edit rng)
   genomes = @conceive_all(births, edit rng)
@@ -420,7 +420,7 @@ proof fn couples_without_mixing(
   spec people = population.people
   spec limit = population.setup.cousin_limit
 
-  require is_settlement(settled, people, population.first_adult, mixing)
+  require is_settlement(settled, people, population.first_adult, mixing, [])
 
   claim if mixing.is_empty() {
     every group, adults in settled {

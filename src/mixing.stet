@@ -1,5 +1,6 @@
 // Moves adults between groups before they pair.
 import random { Rng }
+import ./orders { Order, is_named, named_adults }
 import ./pedigree { Person }
 
 // Rates are whole numbers, so that whether they add up to more than everyone is never a matter of
@@ -52,53 +53,63 @@ pub spec fn are_listed_once(settled: [List<Size>]) -> Bool {
   }
 }
 
-// Each adult is in exactly one group, which the rates allow, and nobody else is in any.
+// Each adult whom no order names is in exactly one group, which the rates allow, and nobody else is
+// in any.
 pub spec fn is_settlement(
   settled: [List<Size>],
   people: [Person],
   first_adult: Int,
   rates: [MixingRate],
+  orders: [Order],
 ) -> Bool {
   are_listed_once(settled)
     and every adult in first_adult..people.size {
-      any ids in settled { ids.has(adult) }
+      is_named(orders, adult) or any ids in settled { ids.has(adult) }
     }
     and every group, ids in settled {
       every id in ids {
-        first_adult <= id < people.size and may_settle(rates, people[id].group, group)
+        first_adult <= id < people.size
+          and not is_named(orders, id)
+          and may_settle(rates, people[id].group, group)
       }
     }
 }
 
 // Returns the adults who settle in each group. The adults are everyone from `first_adult` on, and
-// each moves at most once.
+// each moves at most once. Those whom an order names are left out.
 pub fn settle(
   people: [Person],
   first_adult: Size,
   group_count: Size,
   rates: [MixingRate],
+  orders: [Order],
   edit rng: Rng,
 ) -> List<List<Size>> fails BadMixing {
   proved require every person in people { person.group < group_count }
   claim never panics
   claim succeeds == are_valid_rates(rates, group_count)
   claim if succeeds {
-    result.size == group_count and is_settlement(result, people, first_adult, rates)
+    result.size == group_count and is_settlement(result, people, first_adult, rates, orders)
   }
 
   rates_from = rates_by_source(rates, group_count)
+  named = named_adults(orders)
   var settled = List.filled(group_count, List<Size>())
   for adult in first_adult..people.size {
     invariant are_listed_once(settled)
     invariant every group, ids in settled {
       every id in ids {
-        first_adult <= id < adult and may_settle(rates, people[id].group, group)
+        first_adult <= id < adult
+          and not is_named(orders, id)
+          and may_settle(rates, people[id].group, group)
       }
     }
 
     invariant every done in first_adult..adult {
-      any ids in settled { ids.has(done) }
+      is_named(orders, done) or any ids in settled { ids.has(done) }
     }
+
+    if named.has(adult) { continue }
 
     home = people[adult].group
     group = destination(rates_from[home], rng.below(million)) else home

@@ -8,7 +8,7 @@ fn rate(from: Size, to: Size, per_million: PerMillion) -> MixingRate {
 fn settle_from(groups: [Size], rates: [MixingRate], seed: u64 = 1) -> List<List<Size>> {
   people = groups.map(group => Person { generation: 0, group, sex: :female, parents: none })
   var rng = random.new(seed)
-  settle(people, 0, 3, rates, edit rng)
+  settle(people, 0, 3, rates, [], edit rng)
 }
 
 test "with no rates, everyone stays" { expect settle_from([0, 2, 0], []) == [[0, 2], [], [1]] }
@@ -42,4 +42,12 @@ test "rates that make no sense are refused, even if nobody is there to move" {
   expect settle_from([], [rate(0, 3, 0)]) fails :unknown_group(3)
   expect settle_from([], [rate(1, 0, 500_000), rate(1, 2, 500_001)]) fails :rates_too_high(1)
   expect settle_from([], [rate(0, 2, million), rate(1, 2, million)]) succeeds
+}
+
+test "adults whom an order names settle nowhere" {
+  people = List.filled(5, Person { generation: 0, group: 0, sex: :female, parents: none })
+  orders = [0, 4].map(mother => Order { mother, father: 1, group: 0, children: 1 })
+  var rng = random.new(1)
+  expect settle(people, 0, 2, [], orders, edit rng) == [[2, 3], []]
+  expect settle(people, 0, 2, [rate(0, 1, million)], orders, edit rng) == [[], [2, 3]]
 }

@@ -44,6 +44,11 @@ pub spec fn ordered_in(orders: [Order], group: Int) -> Int {
   orders.sum(order => if order.group == group { order.children } else { 0 })
 }
 
+// Some order names this person as a parent.
+pub spec fn is_named(orders: [Order], id: Int) -> Bool {
+  any order in orders { order.mother == id or order.father == id }
+}
+
 // These two are adults, and are allowed to have a child together.
 pub spec fn may_order(people: [Person], newest: Int, couple: Parents, cousin_limit: Int) -> Bool {
   is_of_generation(people, couple.mother, newest)
@@ -149,4 +154,16 @@ fn problem_with(
 
   if children > unordered[group] { return :too_many(group) }
   none
+}
+
+pub fn named_adults(orders: [Order]) -> Set<Size> {
+  claim every id: Size { result.has(id) == is_named(orders, id) }
+
+  var named = Set<Size>()
+  for order in orders {
+    named.add(order.mother)
+    named.add(order.father)
+  }
+
+  named
 }
