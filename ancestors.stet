@@ -6,6 +6,7 @@ import ./src/genome {
   names_founder, no_new_founder,
 }
 import ./src/mixing { BadMixing, MixingRate, are_valid_rates, is_settlement, may_settle, settle }
+import ./src/orders { BadOrder, Order, check_orders, ids_by_order }
 import ./src/pairing {
   births_keep_limit, has_couple, has_native_couple, has_no_half_siblings, keeps_limit,
 }
@@ -29,6 +30,13 @@ UnknownPerson is Shown {
 
 // One person in a family tree.
 pub data Relative { id: Size, person: Person }
+
+// The ids of a generation that was bred with orders.
+pub data Newborns {
+  all: List<Size>,
+  // Each order's children, at the order's own place in the list.
+  by_order: List<List<Size>>,
+}
 
 // Everyone who has ever been born. Ids count from 0 in order of birth, and never change.
 pub type Population {
@@ -170,10 +178,10 @@ export fn Population.breed(edit self, children: [Size], mixing: [MixingRate]) ->
     last settle returned adults
       and is_settlement(adults, old @people, old @first_adult, mixing, [])
       and if any group in 0..groups {
-        lacks_couple(old @people, adults, children, @setup.cousin_limit, group)
+        lacks_couple(old @people, adults, children, [], @setup.cousin_limit, group)
       } {
         fails :no_couple(named)
-          and lacks_couple(old @people, adults, children, @setup.cousin_limit, named)
+          and lacks_couple(old @people, adults, children, [], @setup.cousin_limit, named)
       } else {
         succeeds
       }
@@ -186,10 +194,25 @@ export fn Population.breed(edit self, children: [Size], mixing: [MixingRate]) ->
     }
   }
 
-  next = @next_generation(children, mixing)
+  next = @next_generation(children, mixing, []) catch BadOrder(_) { panic("there are no orders") }
   ids = @ids_of(next)
   @admit(next)
   ids
+}
+
+// Breeds the next generation as `breed` does, except that each order's parents have just the
+// children that their orders give them, and neither move nor pair at random. A group's number
+// includes its ordered children, who come first. Don't retry after an AnswerLost error.
+export fn Population.breed_with_orders(
+  edit self,
+  children: [Size],
+  mixing: [MixingRate],
+  orders: [Order],
+) -> Newborns fails CannotBreed | BadMixing | BadOrder uses nothing {
+  next = @next_generation(children, mixing, orders)
+  newborns = Newborns { all: @ids_of(next), by_order: ids_by_order(orders, children, @people.size) }
+  @admit(next)
+  newborns
 }
 
 // A generation that's ready to join the population. A host loses the whole population if a memory
@@ -206,8 +229,12 @@ data NextGeneration {
 // Empty lists that can each grow to this capacity without allocating.
 data Room { capacity: Size, people: List<Person>, genomes: List<List<ChromosomePair>> }
 
-fn Population.next_generation(self, children: [Size], mixing: [MixingRate]) -> NextGeneration
-    fails CannotBreed | BadMixing {
+fn Population.next_generation(
+  self,
+  children: [Size],
+  mixing: [MixingRate],
+  orders: [Order],
+) -> NextGeneration fails CannotBreed | BadMixing | BadOrder {
   group_count = @setup.founders.size
   if children.size != group_count { fail :wrong_group_count(group_count, children.size) }
 
@@ -215,9 +242,10 @@ fn Population.next_generation(self, children: [Size], mixing: [MixingRate]) -> N
   number = Size.of(@generation + 1) else out_of_generations()
   var rng = random.stream(@setup.seed, number)
 
-  adults = settle(@people, @first_adult, group_count, mixing, [], edit rng)
+  adults = settle(@people, @first_adult, group_count, mixing, orders, edit rng)
+  check_orders(orders, @people, @generation, children, @setup.cousin_limit)
   proof couples_without_mixing(self, adults, mixing)
-  births = plan_births(@people, adults, children, number, @setup.cousin_limit, edit rng)
+  births = plan_births(@people, adults, children, orders, number, @setup.cousin_limit, edit rng)
   genomes = @conceive_all(births, edit rng)
   NextGeneration { number, room: @room_to_add(births.size), people: births, genomes }
 }

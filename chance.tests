@@ -4,6 +4,7 @@
 import ./ancestors { Population }
 import ./src/genome { ChromosomePair, Length }
 import ./src/mixing { MixingRate }
+import ./src/orders { Order }
 import ./src/pedigree { Parents }
 import ./src/plain { spell_out }
 import ./src/segments { Segment, Side }
@@ -135,6 +136,13 @@ test "no two copies are shuffled alike, in any child, generation or run" {
 
   // Each generation has 30 children, with 2 copies of 2 chromosomes.
   expect patterns.size == seeds.size * 3 * 30 * 2 * 2
+}
+
+test "each ordered child's copies are shuffled afresh, even if an order is repeated" {
+  var population = outbred([64], 2)
+  orders = [0, 0, 2].map(mother => Order { mother, father: 1, group: 0, children: 10 })
+  children = population.breed_with_orders([40], [], orders).all
+  expect Set.of(shuffles(population, children, 0)).size == 40 * 2
 }
 
 // Returns how many of these children each mother has. Nobody has two partners.

@@ -1,6 +1,7 @@
 // Decides who is born in the next generation, and to whom.
 import random { Rng }
 import ./mixing { are_listed_once }
+import ./orders { Order, ordered_in, parents_by_group }
 import ./pairing { are_same_or_apart, has_couple, has_no_half_siblings, may_pair, pair_up }
 import ./pedigree { Person, has_separate_generations, is_generation, sex_by_birth_order }
 
@@ -8,7 +9,7 @@ import ./pedigree { Person, has_separate_generations, is_generation, sex_by_birt
 pub type CannotBreed =
   // The numbers of children weren't given for exactly the population's groups.
   | wrong_group_count(expected: Size, given: Size)
-  // This group was to have children, but no two of its adults may pair.
+  // This group was to have children who weren't ordered, but no two of its adults may pair.
   | no_couple(group: Size)
 
 CannotBreed is Shown {
@@ -21,25 +22,28 @@ CannotBreed is Shown {
   }
 }
 
-// This group is to have children, and none of its adults may pair.
+// This group is to have more children than its orders give, and none of its adults may pair.
 pub spec fn lacks_couple(
   people: [Person],
   adults_by_group: [List<Size>],
   children: [Size],
+  orders: [Order],
   cousin_limit: Int,
   group: Int,
 ) -> Bool {
   0 <= group < children.size
     and group < adults_by_group.size
-    and children[group] > 0
+    and children[group] > ordered_in(orders, group)
     and not has_couple(people, adults_by_group[group], cousin_limit)
 }
 
-// Pairs the adults of each group, and gives each of the group's children to a random couple.
+// Pairs the adults of each group. The group's ordered children come first, and each of the rest
+// goes to a random couple.
 pub fn plan_births(
   people: [Person],
   adults_by_group: [List<Size>],
   children: [Size],
+  orders: [Order],
   generation: Size,
   cousin_limit: Size,
   edit rng: Rng,
@@ -51,11 +55,12 @@ pub fn plan_births(
 
   proved require are_listed_once(adults_by_group), has_separate_generations(people)
   claim fails == any group in 0..children.size {
-    lacks_couple(people, adults_by_group, children, cousin_limit, group)
+    lacks_couple(people, adults_by_group, children, orders, cousin_limit, group)
   }
 
   claim if fails e {
-    e is :no_couple(group) and lacks_couple(people, adults_by_group, children, cousin_limit, group)
+    e is :no_couple(group)
+      and lacks_couple(people, adults_by_group, children, orders, cousin_limit, group)
   }
 
   claim if succeeds { has_no_half_siblings(result) }
@@ -73,6 +78,7 @@ pub fn plan_births(
     }
   }
 
+  ordered = parents_by_group(orders, children.size)
   var births = List<Person>()
   for group, count in children {
     couples = pair_up(people, adults_by_group[group], cousin_limit, edit rng)
@@ -93,7 +99,7 @@ pub fn plan_births(
           and if child.group == group { couples.has(couple) }
       }
 
-      parents = rng.choice(couples) else fail :no_couple(group)
+      parents = ordered[group].get(index) else rng.choice(couples) else fail :no_couple(group)
 
       // This group's couples have nobody in common, and other groups have other adults.
       prove every couple in couples { are_same_or_apart(couple, parents) }

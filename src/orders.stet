@@ -167,3 +167,38 @@ pub fn named_adults(orders: [Order]) -> Set<Size> {
 
   named
 }
+
+// Returns the parents of each group's ordered children, one entry for each child, in birth order.
+pub fn parents_by_group(orders: [Order], group_count: Size) -> List<List<Parents>> {
+  proved require every order in orders { order.group < group_count }
+
+  var parents = List.filled(group_count, List<Parents>())
+  for order in orders {
+    parents[order.group].grow_by(order.children, Parents {
+      mother: order.mother,
+      father: order.father,
+    })
+  }
+
+  parents
+}
+
+// Returns the ids of each order's children, in a generation whose ids begin at `first_child`.
+pub fn ids_by_order(orders: [Order], children: [Size], first_child: Size) -> List<List<Size>> {
+  proved require every order in orders { order.group < children.size }
+
+  var next_ids = List<Size>(), start = first_child
+  for count in children {
+    next_ids.push(start)
+    start += count
+  }
+
+  var ids = List<List<Size>>()
+  for order in orders {
+    first = next_ids[order.group]
+    ids.push(List.filled_by(order.children, index => Size(first + index)))
+    next_ids[order.group] += order.children
+  }
+
+  ids
+}
