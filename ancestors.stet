@@ -5,13 +5,14 @@ import ./src/genome {
   ChromosomePair, conceive, founder_genome, has_own_labels, is_complete, is_inherited,
   names_founder, no_new_founder,
 }
+import ./src/kinship { partners_of }
 import ./src/mixing { BadMixing, MixingRate, are_valid_rates, is_settlement, may_settle, settle }
-import ./src/orders { BadOrder, Order, check_orders, ids_by_order }
+import ./src/orders { BadOrder, Order, check_orders, ids_by_order, may_order }
 import ./src/pairing {
   births_keep_limit, has_couple, has_native_couple, has_no_half_siblings, keeps_limit,
 }
 import ./src/pedigree {
-  Person, descends, founders_of, has_separate_generations, is_generation, lineage,
+  Parents, Person, descends, founders_of, has_separate_generations, is_generation, lineage,
 }
 import ./src/room { move_into, room_for }
 import ./src/setup { BadSetup, Setup }
@@ -26,6 +27,13 @@ pub data UnknownPerson { id: Size }
 
 UnknownPerson is Shown {
   fn text(self) -> Text { "there's no person {@id}" }
+}
+
+// This person is of an earlier generation than the newest, and so can have no more children.
+pub data NotNewest { id: Size }
+
+NotNewest is Shown {
+  fn text(self) -> Text { "person {@id} isn't of the newest generation" }
 }
 
 // One person in a family tree.
@@ -337,6 +345,47 @@ export fn Population.family_tree(self, id: Size, generations: Size) -> List<Rela
   @check_id(id)
   ids = lineage(@people, id, generations).keys().sorted()
   ids.map(member => Relative { id: member, person: @people[member] })
+}
+
+// Returns everyone, in any group, with whom this adult could be ordered a child, in order of id.
+export fn Population.possible_partners(self, id: Size) -> List<Size>
+    fails UnknownPerson | NotNewest {
+  claim never panics
+  claim terminates
+  claim if id >= @people.size {
+    fails UnknownPerson
+  } else if @people[id].generation != @generation {
+    fails NotNewest
+  } else {
+    succeeds
+  }
+
+  // **True kinship.** `may_order` is the rule by which `breed_with_orders` accepts a couple.
+  claim if succeeds {
+    every other: Size {
+      result.has(other)
+        == (may_order(
+          @people,
+          @generation,
+          Parents { mother: id, father: other },
+          @setup.cousin_limit,
+        )
+          or may_order(
+            @people,
+            @generation,
+            Parents { mother: other, father: id },
+            @setup.cousin_limit,
+          ))
+    }
+  }
+
+  claim if succeeds {
+    every i in 1..result.size { result[i - 1] < result[i] }
+  }
+
+  @check_id(id)
+  if id < @first_adult { fail NotNewest { id } }
+  partners_of(@people, id, @first_adult, @setup.cousin_limit)
 }
 
 // Returns a person's segments, as a pair of copies for each chromosome.

@@ -193,6 +193,7 @@ test "a family tree has each ancestor once, in order" (seed: u64, generations: F
 
 test "a refusal says what was wrong" {
   expect "{UnknownPerson { id: 9 }}" == "there's no person 9"
+  expect "{NotNewest { id: 9 }}" == "person 9 isn't of the newest generation"
   expect "{CannotBreed.wrong_group_count(2, 3)}"
     == "there are 2 groups, but children were given for 3"
   expect "{CannotBreed.no_couple(1)}"

@@ -1,5 +1,5 @@
 // Tests families to order, through the calls that a laboratory makes.
-import ./ancestors { Newborns, Population }
+import ./ancestors { Newborns, NotNewest, Population, UnknownPerson }
 import ./src/mixing { MixingRate }
 import ./src/orders { BadOrder, Order, OrderProblem }
 import ./src/pedigree { Parents }
@@ -126,5 +126,26 @@ test "a large generation of half siblings is ordered, and then refused, without 
     Population.new(Setup { founders: [100_000], chromosome_lengths: [1], cousin_limit: 1, seed: 1 })
   orders = List.filled_by(50_000, woman => order(2 * woman, 1, 0, 2))
   expect population.breed_with_orders([100_000], [], orders).by_order[49_999] == [199_998, 199_999]
+  expect population.possible_partners(100_000) == []
   expect population.breed([1], []) fails :no_couple(0)
+}
+
+test "possible partners are of the other sex and unrelated, in any group" (seed: u64) {
+  population = with_half_siblings(seed)
+  expect population.possible_partners(8) == [9, 13]
+  expect population.possible_partners(11) == [10]
+  expect population.possible_partners(0) fails NotNewest { id: 0 }
+  expect population.possible_partners(7) fails NotNewest { id: 7 }
+  expect population.possible_partners(14) fails UnknownPerson { id: 14 }
+}
+
+test "after a generation with no children, nobody is of the newest one" {
+  var population = founders(1)
+  expect population.possible_partners(7) == [0, 2, 4, 6]
+  _ = population.breed([0, 0], [])
+  expect population.possible_partners(7) fails NotNewest { id: 7 }
+  expect population.breed_with_orders([1, 0], [], [order(6, 7, 0, 1)]) fails BadOrder {
+    place: 0,
+    reason: :not_newest(6),
+  }
 }
