@@ -5,7 +5,7 @@ import ./src/genome {
   ChromosomePair, conceive, founder_genome, has_own_labels, is_complete, is_inherited,
   names_founder, no_new_founder,
 }
-import ./src/kinship { partners_of }
+import ./src/kinship { SharedAncestor, is_above, is_nearest_shared, nearest_shared, partners_of }
 import ./src/mixing { BadMixing, MixingRate, are_valid_rates, is_settlement, may_settle, settle }
 import ./src/orders { BadOrder, Order, check_orders, ids_by_order, may_order }
 import ./src/pairing {
@@ -386,6 +386,42 @@ export fn Population.possible_partners(self, id: Size) -> List<Size>
   @check_id(id)
   if id < @first_adult { fail NotNewest { id } }
   partners_of(@people, id, @first_adult, @setup.cousin_limit)
+}
+
+// Returns everyone who is in both people's family trees of this depth and has no child who is in
+// both, in order of id. As in those trees, a person counts as their own ancestor.
+export fn Population.nearest_shared_ancestors(
+  self,
+  first: Size,
+  second: Size,
+  generations: Size,
+) -> List<SharedAncestor> fails UnknownPerson {
+  claim never panics
+  claim terminates
+  claim succeeds == (first < @people.size and second < @people.size)
+
+  // **True kinship.**
+  claim if succeeds {
+    every id: Size {
+      result.any(ancestor => ancestor.id == id)
+        == is_nearest_shared(@people, first, second, id, generations)
+    }
+  }
+
+  claim if succeeds {
+    every ancestor in result {
+      is_above(@people, first, ancestor.id, ancestor.above_first)
+        and is_above(@people, second, ancestor.id, ancestor.above_second)
+    }
+  }
+
+  claim if succeeds {
+    every i in 1..result.size { result[i - 1].id < result[i].id }
+  }
+
+  @check_id(first)
+  @check_id(second)
+  nearest_shared(@people, first, second, generations)
 }
 
 // Returns a person's segments, as a pair of copies for each chromosome.

@@ -27,6 +27,8 @@ test "an unknown person is refused" {
   expect population.ancestry(2) fails UnknownPerson { id: 2 }
   expect population.shared_segments(2, 0) fails UnknownPerson { id: 2 }
   expect population.shared_segments(0, 3) fails UnknownPerson { id: 3 }
+  expect population.nearest_shared_ancestors(2, 3, 1) fails UnknownPerson { id: 2 }
+  expect population.nearest_shared_ancestors(0, 3, 1) fails UnknownPerson { id: 3 }
 }
 
 fn with_lengths(chromosome_lengths: [Length]) -> Population {

@@ -149,3 +149,44 @@ test "after a generation with no children, nobody is of the newest one" {
     reason: :not_newest(6),
   }
 }
+
+// Returns each ancestor as (id, generations above the first, generations above the second).
+fn nearest(
+  population: Population,
+  first: Size,
+  second: Size,
+  depth: Size,
+) -> List<(Size, Size, Size)> {
+  ancestors = population.nearest_shared_ancestors(first, second, depth)
+  ancestors.map(ancestor => (ancestor.id, ancestor.above_first, ancestor.above_second))
+}
+
+test "half siblings have one nearest shared ancestor, and siblings have two" (seed: u64) {
+  population = with_half_siblings(seed)
+  expect nearest(population, 8, 11, 2) == [(0, 1, 1)]
+  expect nearest(population, 11, 12, 2) == [(0, 1, 1), (5, 1, 1)]
+  expect nearest(population, 0, 11, 2) == [(0, 0, 1)]
+  expect nearest(population, 11, 11, 2) == [(11, 0, 0)]
+  expect nearest(population, 8, 9, 2) == []
+  expect nearest(population, 8, 11, 0) == []
+  expect nearest(population, 8, 11, 1 << 56) == [(0, 1, 1)]
+}
+
+test "double first cousins can be ordered, and share all four grandparents" (seed: u64) {
+  var population = with_half_siblings(seed)
+  orders = [order(10, 11, 0, 1), order(12, 9, 0, 1)]
+  expect population.breed_with_orders([2, 0], [], orders).by_order == [[14], [15]]
+  expect nearest(population, 14, 15, 2) == [(0, 2, 2), (2, 2, 2), (3, 2, 2), (5, 2, 2)]
+  expect nearest(population, 14, 12, 2) == [(0, 2, 1), (5, 2, 1)]
+  expect nearest(population, 14, 12, 1) == []
+  expect nearest(population, 14, 8, 2) == [(0, 2, 1)]
+}
+
+test "a shared ancestor whose child is shared too isn't listed, even with another line to both" {
+  // 12 and 13 are half siblings through 8. Their fathers are her brothers, so all descend from 0
+  // and 1.
+  var population = founders(1, cousin_limit: 0)
+  _ = population.breed_with_orders([4, 0], [], [order(0, 1, 0, 4)])
+  _ = population.breed_with_orders([2, 0], [], [order(8, 9, 0, 1), order(8, 11, 0, 1)])
+  expect nearest(population, 12, 13, 2) == [(8, 1, 1)]
+}

@@ -1,6 +1,9 @@
 // Answers questions about how people are related.
 import ./pairing { may_pair }
-import ./pedigree { Parents, Person, has_separate_generations, lineage }
+import ./pedigree {
+  Parents, Person, has_separate_generations, is_parent, is_shared_ancestor, lineage, parents_of,
+  shared_lineage, descends,
+}
 
 // Returns everyone from `first_adult` on who may pair with this person, in order of id.
 pub fn partners_of(
@@ -31,4 +34,39 @@ pub fn partners_of(
 spec fn may_pair_either_way(people: [Person], a: Size, b: Size, cousin_limit: Int) -> Bool {
   may_pair(people, Parents { mother: a, father: b }, cousin_limit)
     or may_pair(people, Parents { mother: b, father: a }, cousin_limit)
+}
+
+// One of two people's nearest shared ancestors, and how many generations they are above each.
+pub data SharedAncestor { id: Size, above_first: Size, above_second: Size }
+
+// `id` is in both family trees of this depth, and has no child who is.
+pub spec fn is_nearest_shared(people: [Person], a: Int, b: Int, id: Int, generations: Int) -> Bool {
+  is_shared_ancestor(people, a, b, id, generations) and every child: Size {
+    not (is_parent(people, id, child) and is_shared_ancestor(people, a, b, child, generations))
+  }
+}
+
+// The person's family tree has to go back just this far to hold `ancestor`.
+pub spec fn is_above(people: [Person], person: Int, ancestor: Int, generations: Int) -> Bool {
+  descends(people, person, ancestor, generations)
+    and (generations == 0 or not descends(people, person, ancestor, generations - 1))
+}
+
+pub fn nearest_shared(
+  people: [Person],
+  first: Size,
+  second: Size,
+  generations: Size,
+) -> List<SharedAncestor> {
+  proved require first < people.size, second < people.size, has_separate_generations(people)
+
+  shared = shared_lineage(people, first, second, generations)
+  ids = shared.difference(parents_of(people, shared)).keys().sorted()
+
+  // Generations don't overlap, so every line of descent from one ancestor is as long.
+  ids.map(id => SharedAncestor {
+    id,
+    above_first: people[first].generation - people[id].generation,
+    above_second: people[second].generation - people[id].generation,
+  })
 }

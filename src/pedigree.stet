@@ -140,7 +140,7 @@ pub fn shared_lineage(people: [Person], a: Size, b: Size, generations: Size) -> 
   lineage(people, a, generations).intersection(lineage(people, b, generations))
 }
 
-fn parents_of(people: [Person], children: Set<Size>) -> Set<Size> {
+pub fn parents_of(people: [Person], children: Set<Size>) -> Set<Size> {
   proved require every child in children { child < people.size }
   claim never panics
   claim every id: Size {
