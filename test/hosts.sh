@@ -12,3 +12,7 @@ echo "$printed"
 test "$printed" = "0.492 from group 0
 31 people in her tree
 11 segments shared"
+
+printed=$(cargo run --offline --quiet --manifest-path hosts/rust/Cargo.toml --example half_siblings)
+echo "$printed"
+test "$printed" = "160 and 161 share 81, at 1 and 1 generations"
