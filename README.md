@@ -41,18 +41,59 @@ fn main() -> Result<(), Box<dyn std::error::Error>> {
 11 segments shared
 ```
 
+## Ordering a family
+Half siblings never occur by chance, since a random couple's partners have no others. This is hosts/rust/examples/half_siblings.rs, which orders two:
+
+```rust
+use stet_ancestors::{Order, Population, Setup};
+
+fn main() -> Result<(), Box<dyn std::error::Error>> {
+    let setup = Setup::with_defaults(vec![40, 40], vec![250_000_000, 120_000_000], 2, 3);
+    let mut population = Population::new(&setup)?;
+    let adults = population.breed(&[40, 40], &[])?;
+
+    // Women and men are born in turn. He has a child with each of two women, one from each group.
+    let father = adults[1];
+    let women = population.possible_partners(father)?;
+    let mothers = [women[0], women[women.len() - 1]];
+    let orders = mothers.map(|mother| Order { mother, father, group: 0, children: 1 });
+    let born = population.breed_with_orders(&[40, 40], &[], &orders)?;
+
+    // Had their mothers been related, more ancestors would be listed.
+    let (ann, bo) = (born.by_order[0][0], born.by_order[1][0]);
+    for ancestor in population.nearest_shared_ancestors(ann, bo, 2)? {
+        let (id, hers, his) = (ancestor.id, ancestor.above_first, ancestor.above_second);
+        println!("{ann} and {bo} share {id}, at {hers} and {his} generations");
+    }
+    Ok(())
+}
+```
+```text
+160 and 161 share 81, at 1 and 1 generations
+```
+
+An order names a woman and a man of the newest generation, from any groups and whatever the rates. The limit on relatives applies to them too. An adult may be in several orders, and one who is in any neither moves nor pairs at random. A group's number includes its ordered children, who get its first ids in the list's order, and the rest go to its random couples. The first order that can't be filled is refused as a `BadOrder`, with its place in the list and a reason, and nothing changes.
+
 ## The calls
 | Call | What it does |
 |-|-|
 | `Population::new(&setup)` | Creates the founders. People, groups and chromosomes are all numbered from 0. |
 | `breed(&children, &mixing)` | Breeds one generation, with that many children in each group, and returns their ids. Sizes and rates may differ each time, as for a bottleneck or a single wave of migration. |
+| `breed_with_orders(&children, &mixing, &orders)` | The same, with families to order. It returns `all` the new ids, and each order's in `by_order`. With no orders, a seed gives just what `breed` gives. |
+| `possible_partners(id)` | Everyone, in any group, with whom an adult of the newest generation could be ordered a child, in order of id. |
+| `nearest_shared_ancestors(a, b, generations)` | Everyone who is in both family trees of that depth and has no child who is in both, in order of id, with how many generations they are above each of the two. A person counts as their own ancestor. |
 | `people()` | The whole pedigree: everyone's generation, group, sex and parents. |
 | `family_tree(id, generations)` | One person and their ancestors. For the whole tree, pass the person's own `generation`. |
 | `genome(id)` | The segments of both copies of each chromosome. A segment runs from `start` up to but not including `end`, and its origin is one of a founder's two copies. |
 | `ancestry(id)` | The share from each founding group, as an exact count of positions and as a fraction. |
 | `shared_segments(a, b)` | Where a copy of one person's and a copy of the other's have the same origin. A shared stretch comes as several segments that touch if its origin changes partway, or if it goes on in a person's other copy. Relatives who share both copies get a position more than once. So before you compare lengths with a detector that can't tell copies apart, sort each chromosome's segments by `start`, and join those that touch or overlap. |
 
-In each generation, adults first move between groups. A mixing rate is an adult's chance of moving, in parts per million. Then each group's women and men pair at random, and each child goes to a random couple. With a `cousin_limit` of n, partners have no ancestor in common within n generations: 0 allows siblings, 1 first cousins, and 2 second cousins. If a group is to have children and has no such couple, `breed` fails with `NoCouple` and changes nothing. [NOTES.md](NOTES.md) has the finer rules.
+In each generation, adults first move between groups. A mixing rate is an adult's chance of moving, in parts per million. Then each group's women and men pair at random, and each child goes to a random couple. With a `cousin_limit` of n, partners have no ancestor in common within n generations: 0 allows siblings and half siblings, 1 first cousins, and 2 second cousins. If a group is to have children who weren't ordered and has no such couple, the call fails with `NoCouple` and changes nothing. [NOTES.md](NOTES.md) has the finer rules.
+
+Three things may surprise you:
+- **The limit counts only the nearest link.** A limit of 1 allows double first cousins, who share as much as half siblings do. With four founders, couples are that close from their grandchildren on.
+- **A rate is a chance of leaving,** and not the share of newcomers in the group that they join. A rate of 20% from 1,000 people into 100 gives the children there 67% of their ancestry from the newcomers, and from 100 into 1,000 it gives 2%.
+- **Unlucky moves can leave a small group with no couple.** Two groups of 4 with a rate of 20% are refused for 8% of seeds. The same request is refused again, so change it or the seed.
 
 ## Size
 Everyone's segments stay in memory, at 32 bytes each, and later generations have more of them. These were measured with the 22 human autosomes, on one core:
@@ -65,9 +106,11 @@ Everyone's segments stay in memory, at 32 bytes each, and later generations have
 
 At 10,000 people, one person's shares or one pair's segments took under 0.1 ms. Pairing slows down when nearly everyone is too closely related, each through different ancestors, since each woman then tries each man: 10,000 people with no relatives allowed at all took 12 s to run out of couples.
 
-To get an error and keep the population when a generation won't fit in memory, call `breed` inside the crate's `stet::Limits::new().memory(bytes).run(…)`. The error's kind is then `TooLarge`, and nothing has changed.
+Orders cost no more than random couples: 10,000 children took 0.1 s either way. Among 10,000 adults, one's possible partners took 2 ms with a limit of 2. Two people's nearest shared ancestors took under 0.1 ms at a depth of 4, and 0.8 s through all of 200 generations.
+
+To get an error and keep the population when a generation won't fit in memory, call `breed` or `breed_with_orders` inside the crate's `stet::Limits::new().memory(bytes).run(…)`. The error's kind is then `TooLarge`, and nothing has changed.
 - The limit is on what the one call adds, and the call may go over it by about twice what the population already holds. A population of 0.6 GB grew to 1.8 GB under a limit of 1 MB. So no limit protects one that has filled a third of the memory.
-- Allow at least 8 bytes for each child. With less, the generation may be bred and its ids not fit. That error's kind is `AnswerLost`. Don't retry after it, or you'll breed a second generation. The children are the last of `people()`.
+- Allow at least 8 bytes for each child, or with orders 16 for each child and 32 for each order. With less, the generation may be bred and its ids not fit. That error's kind is `AnswerLost`. Don't retry after it, or you'll breed a second generation. The children are the last of `people()`.
 
 ## What's proved
 These hold for every setup, seed and series of calls.
