@@ -7,7 +7,10 @@ import ./src/genome {
 }
 import ./src/kinship { SharedAncestor, is_above, is_nearest_shared, nearest_shared, partners_of }
 import ./src/mixing { BadMixing, MixingRate, are_valid_rates, is_settlement, may_settle, settle }
-import ./src/orders { BadOrder, Order, check_orders, ids_by_order, may_order }
+import ./src/orders {
+  BadOrder, Order, are_valid_orders, check_orders, has_no_unordered_half_siblings, ids_by_order,
+  may_order,
+}
 import ./src/pairing {
   births_keep_limit, has_couple, has_native_couple, has_no_half_siblings, keeps_limit,
 }
@@ -81,7 +84,6 @@ pub type Population {
   }
   // **Relatives.**
   claim keeps_limit(@people, @setup.cousin_limit)
-  claim has_no_half_siblings(@people)
   claim every method { @setup == old @setup }
 
 // The first people are the founding groups, and they alone have no parents.
@@ -163,6 +165,10 @@ export fn Population.breed(edit self, children: [Size], mixing: [MixingRate]) ->
       and couple.father >= old @first_adult
   }
 
+  // **Relatives.** Nobody has two partners, now or across the calls.
+  claim has_no_half_siblings(@people[first..])
+  claim if has_no_half_siblings(old @people) { has_no_half_siblings(@people) }
+
   // Nobody has a child in a group where the rates don't let them settle.
   claim every child in @people[first..] {
     child.parents is some(couple)
@@ -243,6 +249,8 @@ fn Population.next_generation(
   mixing: [MixingRate],
   orders: [Order],
 ) -> NextGeneration fails CannotBreed | BadMixing | BadOrder {
+  claim if succeeds { @may_admit(result) }
+
   group_count = @setup.founders.size
   if children.size != group_count { fail :wrong_group_count(group_count, children.size) }
 
@@ -252,7 +260,7 @@ fn Population.next_generation(
 
   adults = settle(@people, @first_adult, group_count, mixing, orders, edit rng)
   check_orders(orders, @people, @generation, children, @setup.cousin_limit)
-  proof couples_without_mixing(self, adults, mixing)
+  proof if orders.is_empty() { couples_without_mixing(self, adults, mixing) }
   births = plan_births(@people, adults, children, orders, number, @setup.cousin_limit, edit rng)
   genomes = @conceive_all(births, edit rng)
   NextGeneration { number, room: @room_to_add(births.size), people: births, genomes }
@@ -269,8 +277,31 @@ fn Population.ids_of(self, next: NextGeneration) -> List<Size> {
   List.filled_by(next.people.size, index => Size(@people.size + index))
 }
 
+// Admitting this generation would keep the population's rules.
+spec fn Population.may_admit(self, next: NextGeneration) -> Bool {
+  total = @people.size + next.people.size
+  next.number == @generation + 1
+    and next.genomes.size == next.people.size
+    and (if next.room is some(room) {
+      room.capacity <= 2 * total and room.people.is_empty() and room.genomes.is_empty()
+    })
+    and every i, child in next.people {
+      child.generation == next.number
+        and child.group < @setup.founders.size
+        and child.parents is some(couple)
+        and may_order(@people, @generation, couple, @setup.cousin_limit)
+        and is_complete(next.genomes[i], @setup.chromosome_lengths)
+        and is_child_of(next.genomes[i], child, @genomes, @setup)
+    }
+}
+
 // Makes `next` the newest generation. It mustn't allocate.
 fn Population.admit(edit self, take next: NextGeneration) {
+  proved require @may_admit(next)
+  claim never panics
+  claim @people == old @people + (old next).people and @genomes == old @genomes + (old next).genomes
+  claim @generation == (old next).number
+
   NextGeneration { number, people, genomes, room } = take next
   proof births_keep_limit(@people, people, @setup.cousin_limit)
 

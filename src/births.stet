@@ -1,8 +1,11 @@
 // Decides who is born in the next generation, and to whom.
 import random { Rng }
 import ./mixing { are_listed_once }
-import ./orders { Order, ordered_in, parents_by_group }
-import ./pairing { are_same_or_apart, has_couple, has_no_half_siblings, may_pair, pair_up }
+import ./orders {
+  Order, are_named, couple_of, has_no_unordered_half_siblings, is_named, is_ordered_turn,
+  ordered_in, parents_by_group,
+}
+import ./pairing { are_same_or_apart, has_couple, may_pair, pair_up }
 import ./pedigree { Person, has_separate_generations, is_generation, sex_by_birth_order }
 
 // Why a generation wasn't bred.
@@ -37,6 +40,30 @@ pub spec fn lacks_couple(
     and not has_couple(people, adults_by_group[group], cousin_limit)
 }
 
+// Each child's parents may pair. If the child's turn in their group is an order's, they're that
+// order's couple, and otherwise they're two of the group's adults.
+pub spec fn are_planned(
+  births: [Person],
+  people: [Person],
+  adults_by_group: [List<Size>],
+  children: [Size],
+  orders: [Order],
+  cousin_limit: Int,
+) -> Bool {
+  every index, child in births {
+    child.group < children.size
+      and child.group < adults_by_group.size
+      and child.parents is some(couple)
+      and may_pair(people, couple, cousin_limit)
+      and if index - children[..child.group].sum() < ordered_in(orders, child.group) {
+        is_ordered_turn(orders, child.group, index - children[..child.group].sum(), couple)
+      } else {
+        adults_by_group[child.group].has(couple.mother)
+          and adults_by_group[child.group].has(couple.father)
+      }
+  }
+}
+
 // Pairs the adults of each group. The group's ordered children come first, and each of the rest
 // goes to a random couple.
 pub fn plan_births(
@@ -50,7 +77,11 @@ pub fn plan_births(
 ) -> List<Person> fails CannotBreed {
   require adults_by_group.size == children.size
   proved require every adults in adults_by_group {
-    every id in adults { id < people.size }
+    every id in adults { id < people.size and not is_named(orders, id) }
+  }
+
+  proved require every order in orders {
+    order.group < children.size and may_pair(people, couple_of(order), cousin_limit)
   }
 
   proved require are_listed_once(adults_by_group), has_separate_generations(people)
@@ -63,19 +94,14 @@ pub fn plan_births(
       and lacks_couple(people, adults_by_group, children, orders, cousin_limit, group)
   }
 
-  claim if succeeds { has_no_half_siblings(result) }
+  claim if succeeds { has_no_unordered_half_siblings(result, orders) }
   claim if succeeds { is_generation(result, generation, children) }
   claim if succeeds {
     every group, count in children { result.count(child => child.group == group) == count }
   }
 
   claim if succeeds {
-    every child in result {
-      child.parents is some(couple)
-        and may_pair(people, couple, cousin_limit)
-        and adults_by_group[child.group].has(couple.mother)
-        and adults_by_group[child.group].has(couple.father)
-    }
+    are_planned(result, people, adults_by_group, children, orders, cousin_limit)
   }
 
   ordered = parents_by_group(orders, children.size)
@@ -89,17 +115,26 @@ pub fn plan_births(
           == if other < group { wanted } else if other == group { index } else { 0 }
       }
 
-      // A group is refused at its first child, or not at all.
-      invariant index == 0 or not couples.is_empty()
+      // A group is refused at its first child who wasn't ordered, or not at all.
+      invariant index <= ordered[group].size or not couples.is_empty()
+      invariant are_planned(births, people, adults_by_group, children, orders, cousin_limit)
+      invariant has_no_unordered_half_siblings(births, orders)
       invariant every child in births {
         child.group <= group
           and child.parents is some(couple)
-          and adults_by_group[child.group].has(couple.mother)
-          and adults_by_group[child.group].has(couple.father)
-          and if child.group == group { couples.has(couple) }
+          and (are_named(orders, couple)
+            or (adults_by_group[child.group].has(couple.mother)
+              and adults_by_group[child.group].has(couple.father)
+              and if child.group == group { couples.has(couple) }))
       }
 
       parents = ordered[group].get(index) else rng.choice(couples) else fail :no_couple(group)
+
+      prove if index < ordered[group].size {
+        is_ordered_turn(orders, group, index, parents)
+          and are_named(orders, parents)
+          and may_pair(people, parents, cousin_limit)
+      }
 
       // This group's couples have nobody in common, and other groups have other adults.
       prove every couple in couples { are_same_or_apart(couple, parents) }

@@ -1,5 +1,5 @@
 // Families that a laboratory asks for by name.
-import ./pairing { may_pair }
+import ./pairing { are_same_or_apart, may_pair }
 import ./pedigree {
   Parents, Person, has_separate_generations, is_of_generation, is_shared_ancestor, shared_lineage,
 }
@@ -47,6 +47,52 @@ pub spec fn ordered_in(orders: [Order], group: Int) -> Int {
 // Some order names this person as a parent.
 pub spec fn is_named(orders: [Order], id: Int) -> Bool {
   any order in orders { order.mother == id or order.father == id }
+}
+
+// Only those whom the orders name have children with more than one partner.
+pub spec fn has_no_unordered_half_siblings(people: [Person], orders: [Order]) -> Bool {
+  every a in people {
+    every b in people {
+      if a.parents is some(hers) and b.parents is some(his) {
+        are_same_or_apart(hers, his) or are_named(orders, hers)
+      }
+    }
+  }
+}
+
+pub spec fn are_named(orders: [Order], couple: Parents) -> Bool {
+  is_named(orders, couple.mother) and is_named(orders, couple.father)
+}
+
+// A group's children are born in turns, which count from 0. The order at `place` has this turn,
+// since it comes just after those of the group's earlier orders.
+pub spec fn has_turn(orders: [Order], place: Int, group: Int, turn: Int) -> Bool {
+  0 <= place < orders.size
+    and orders[place].group == group
+    and 0 <= turn - ordered_in(orders[..place], group) < orders[place].children
+}
+
+// An order has this turn, and it names this couple.
+pub spec fn is_ordered_turn(orders: [Order], group: Int, turn: Int, couple: Parents) -> Bool {
+  (any place in 0..orders.size { has_turn(orders, place, group, turn) })
+    and every place, order in orders {
+      if has_turn(orders, place, group, turn) { couple == couple_of(order) }
+    }
+}
+
+// The ids are consecutive, and are those of this order's turns in its group.
+pub spec fn are_ids_of(
+  ids: [Size],
+  orders: [Order],
+  place: Int,
+  children: [Size],
+  first_child: Int,
+) -> Bool {
+  if not 0 <= place < orders.size { return false }
+  group = orders[place].group
+  group < children.size and ids.size == orders[place].children and every i, id in ids {
+    id == first_child + children[..group].sum() + ordered_in(orders[..place], group) + i
+  }
 }
 
 // These two are adults, and are allowed to have a child together.
@@ -121,6 +167,12 @@ pub fn check_orders(
 
   var unordered = copy children
   for place, order in orders {
+    invariant unordered.size == children.size and every group, count in children {
+      unordered[group] == count - ordered_in(orders[..place], group)
+    }
+
+    invariant are_valid_orders(orders[..place], people, newest, children, cousin_limit)
+
     if problem_with(order, people, newest, unordered, cousin_limit) is some(reason) {
       fail BadOrder { place, reason }
     }
@@ -172,8 +224,28 @@ pub fn named_adults(orders: [Order]) -> Set<Size> {
 pub fn parents_by_group(orders: [Order], group_count: Size) -> List<List<Parents>> {
   proved require every order in orders { order.group < group_count }
 
+  claim result.size == group_count
+    and every group, couples in result { couples.size == ordered_in(orders, group) }
+
+  claim every group, couples in result {
+    every turn, couple in couples { is_ordered_turn(orders, group, turn, couple) }
+  }
+
   var parents = List.filled(group_count, List<Parents>())
-  for order in orders {
+  for place, order in orders {
+    invariant parents.size == group_count
+      and every group, couples in parents { couples.size == ordered_in(orders[..place], group) }
+
+    invariant every group, couples in parents {
+      every turn, couple in couples { is_ordered_turn(orders, group, turn, couple) }
+    }
+
+    prove every turn in parents[order.group].size..parents[order.group].size + order.children {
+      is_ordered_turn(orders, order.group, turn, couple_of(order))
+    } by {
+      only_one_has_turn(orders, place, order.group, turn)
+    }
+
     parents[order.group].grow_by(order.children, Parents {
       mother: order.mother,
       father: order.father,
@@ -186,19 +258,58 @@ pub fn parents_by_group(orders: [Order], group_count: Size) -> List<List<Parents
 // Returns the ids of each order's children, in a generation whose ids begin at `first_child`.
 pub fn ids_by_order(orders: [Order], children: [Size], first_child: Size) -> List<List<Size>> {
   proved require every order in orders { order.group < children.size }
+  proved require every group, count in children { ordered_in(orders, group) <= count }
+  proved require first_child + children.sum() <= 1 << 56
+  claim never panics
+  claim result.size == orders.size
+    and every place, ids in result { are_ids_of(ids, orders, place, children, first_child) }
 
   var next_ids = List<Size>(), start = first_child
-  for count in children {
+  for done, count in children {
+    invariant start == first_child + children[..done].sum() and next_ids.size == done
+    invariant every group, id in next_ids { id == first_child + children[..group].sum() }
+
     next_ids.push(start)
     start += count
   }
 
   var ids = List<List<Size>>()
-  for order in orders {
+  for place, order in orders {
+    invariant next_ids.size == children.size and every group, id in next_ids {
+      id == first_child + children[..group].sum() + ordered_in(orders[..place], group)
+    }
+
+    invariant ids.size == place and every earlier, its_ids in ids {
+      are_ids_of(its_ids, orders, earlier, children, first_child)
+    }
+
+    proof turns_are_counted(orders, place, orders.size)
+    prove children[..order.group].sum() + children[order.group] <= children.sum()
+
     first = next_ids[order.group]
     ids.push(List.filled_by(order.children, index => Size(first + index)))
     next_ids[order.group] += order.children
   }
 
   ids
+}
+
+// An order's turns all come before those of any later one for the same group.
+pub proof fn turns_are_counted(orders: [Order], place: Int, later: Int) {
+  require 0 <= place < later <= orders.size
+  claim 0 <= ordered_in(orders[..place], orders[place].group)
+  claim ordered_in(orders[..place], orders[place].group) + orders[place].children
+    <= ordered_in(orders[..later], orders[place].group)
+}
+
+proof fn only_one_has_turn(orders: [Order], place: Int, group: Int, turn: Int) {
+  require has_turn(orders, place, group, turn)
+  claim is_ordered_turn(orders, group, turn, couple_of(orders[place]))
+
+  prove every other in 0..orders.size {
+    if has_turn(orders, other, group, turn) { other == place }
+  } by {
+    if other < place { turns_are_counted(orders, other, place) }
+    if place < other { turns_are_counted(orders, place, other) }
+  }
 }
