@@ -1,6 +1,6 @@
 // Breeds a fictional population whose true ancestry is known.
 import random
-import ./src/births { CannotBreed, lacks_couple, plan_births }
+import ./src/births { CannotBreed, lacks_couple, orders_are_filled, plan_births }
 import ./src/genome {
   ChromosomePair, conceive, founder_genome, has_own_labels, is_complete, is_inherited,
   names_founder, no_new_founder,
@@ -8,8 +8,8 @@ import ./src/genome {
 import ./src/kinship { SharedAncestor, is_above, is_nearest_shared, nearest_shared, partners_of }
 import ./src/mixing { BadMixing, MixingRate, are_valid_rates, is_settlement, may_settle, settle }
 import ./src/orders {
-  BadOrder, Order, are_valid_orders, check_orders, has_no_unordered_half_siblings, ids_by_order,
-  may_order,
+  BadOrder, Order, are_ids_of, are_valid_orders, couple_of, is_first_bad_order, is_named,
+  check_orders, has_no_unordered_half_siblings, ids_by_order, may_order,
 }
 import ./src/pairing {
   births_keep_limit, has_couple, has_native_couple, has_no_half_siblings, keeps_limit,
@@ -223,10 +223,85 @@ export fn Population.breed_with_orders(
   mixing: [MixingRate],
   orders: [Order],
 ) -> Newborns fails CannotBreed | BadMixing | BadOrder uses nothing {
+  claim never panics except [out_of_generations]
+  claim terminates
+
+  // **Repeatable.**
+  claim if fails { identical(self, old self) }
+  claim (old @people).is_prefix_of(@people) and (old @genomes).is_prefix_of(@genomes)
+
+  // **Generations.**
+  spec first = (old @people).size
+  claim if succeeds { @generation == old @generation + 1 }
+  claim if succeeds { is_generation(@people[first..], @generation, children) }
+  claim if succeeds { result.all == range_list(first, @people.size) }
+
+  // **Orders.** Each gets its number of children, from its parents and in its group.
+  claim if succeeds {
+    result.by_order.size == orders.size and every place, ids in result.by_order {
+      are_ids_of(ids, orders, place, children, first) and every id in ids {
+        first <= id < @people.size
+          and @people[id].parents == couple_of(orders[place])
+          and @people[id].group == orders[place].group
+      }
+    }
+  }
+
+  // Any other child's parents are named in no order, and settled where the rates allow.
+  claim if succeeds {
+    every id in first..@people.size {
+      (any ids in result.by_order { ids.has(id) })
+        or (@people[id].parents is some(couple)
+          and may_pair_at_random(old @people, couple.mother, @people[id].group, mixing, orders)
+          and may_pair_at_random(old @people, couple.father, @people[id].group, mixing, orders))
+    }
+  }
+
+  // **Relatives.** Generations don't overlap, so these are all the children that their parents
+  // have.
+  claim has_no_unordered_half_siblings(@people[first..], orders)
+
+  // **Refusals.** They come in this order.
+  spec groups = (old @setup).founders.size
+  spec limit = (old @setup).cousin_limit
+  claim if children.size != groups {
+    fails :wrong_group_count(expected, given) and expected == groups and given == children.size
+  } else if not are_valid_rates(mixing, groups) {
+    fails BadMixing
+  } else if not are_valid_orders(orders, old @people, old @generation, children, limit) {
+    fails BadOrder(refusal)
+      and is_first_bad_order(refusal, orders, old @people, old @generation, children, limit)
+  } else {
+    last settle returned adults
+      and is_settlement(adults, old @people, old @first_adult, mixing, orders)
+      and if any group in 0..groups {
+        lacks_couple(old @people, adults, children, orders, limit, group)
+      } {
+        fails :no_couple(named)
+          and lacks_couple(old @people, adults, children, orders, limit, named)
+      } else {
+        succeeds
+      }
+  }
+
   next = @next_generation(children, mixing, orders)
   newborns = Newborns { all: @ids_of(next), by_order: ids_by_order(orders, children, @people.size) }
+  proof orders_are_filled(
+    next.people, next.number, children, orders, newborns.by_order, @people.size,
+  )
   @admit(next)
   newborns
+}
+
+// No order names this person, and the rates give them some chance of settling in the group.
+spec fn may_pair_at_random(
+  people: [Person],
+  id: Int,
+  group: Int,
+  mixing: [MixingRate],
+  orders: [Order],
+) -> Bool {
+  0 <= id < people.size and not is_named(orders, id) and may_settle(mixing, people[id].group, group)
 }
 
 // A generation that's ready to join the population. A host loses the whole population if a memory

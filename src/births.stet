@@ -2,8 +2,8 @@
 import random { Rng }
 import ./mixing { are_listed_once }
 import ./orders {
-  Order, are_named, couple_of, has_no_unordered_half_siblings, is_named, is_ordered_turn,
-  ordered_in, parents_by_group,
+  Order, are_ids_of, has_turn, turns_are_counted, are_named, couple_of,
+  has_no_unordered_half_siblings, is_named, is_ordered_turn, ordered_in, parents_by_group,
 }
 import ./pairing { are_same_or_apart, has_couple, may_pair, pair_up }
 import ./pedigree { Person, has_separate_generations, is_generation, sex_by_birth_order }
@@ -148,4 +148,76 @@ pub fn plan_births(
   }
 
   births
+}
+
+// The children who have an order's turns are just those whose ids are given for it.
+pub proof fn orders_are_filled(
+  births: [Person],
+  generation: Int,
+  children: [Size],
+  orders: [Order],
+  by_order: [List<Size>],
+  first: Int,
+) {
+  require is_generation(births, generation, children)
+  require every group, count in children { ordered_in(orders, group) <= count }
+  require every index, child in births {
+    if index - children[..child.group].sum() < ordered_in(orders, child.group) {
+      child.parents is some(couple)
+        and is_ordered_turn(orders, child.group, index - children[..child.group].sum(), couple)
+    }
+  }
+
+  require by_order.size == orders.size
+    and every place, ids in by_order { are_ids_of(ids, orders, place, children, first) }
+
+  claim every place, ids in by_order {
+    every id in ids {
+      0 <= id - first < births.size
+        and births[id - first].parents == couple_of(orders[place])
+        and births[id - first].group == orders[place].group
+    }
+  }
+
+  claim every index, child in births {
+    if index - children[..child.group].sum() < ordered_in(orders, child.group) {
+      any ids in by_order {
+        any id in ids { id == first + index }
+      }
+    }
+  }
+
+  prove every place, ids in by_order {
+    every id in ids {
+      0 <= id - first < births.size
+        and births[id - first].parents == couple_of(orders[place])
+        and births[id - first].group == orders[place].group
+    }
+  } by {
+    group = orders[place].group
+    turns_are_counted(orders, place, orders.size)
+    prove has_turn(orders, place, group, id - first - children[..group].sum())
+    is_born_in(births, generation, children, group, id - first)
+  }
+
+  prove every index, child in births {
+    if index - children[..child.group].sum() < ordered_in(orders, child.group) {
+      any ids in by_order {
+        any id in ids { id == first + index }
+      }
+    }
+  } by {
+    turn = index - children[..child.group].sum()
+    prove every place in 0..orders.size {
+      if has_turn(orders, place, child.group, turn) {
+        by_order[place][turn - ordered_in(orders[..place], child.group)] == first + index
+      }
+    }
+  }
+}
+
+proof fn is_born_in(births: [Person], generation: Int, children: [Size], group: Int, index: Int) {
+  require is_generation(births, generation, children), 0 <= group < children.size
+  require 0 <= index - children[..group].sum() < children[group]
+  claim 0 <= index < births.size and births[index].group == group
 }

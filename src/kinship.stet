@@ -22,6 +22,14 @@ pub fn partners_of(
   own = lineage(people, id, cousin_limit)
   var partners = List<Size>()
   for other in first_adult..people.size {
+    invariant every earlier: Size {
+      partners.has(earlier)
+        == (first_adult <= earlier < other
+          and may_pair_either_way(people, id, earlier, cousin_limit))
+    }
+
+    invariant every i in 1..partners.size { partners[i - 1] < partners[i] }
+
     if people[other].sex != people[id].sex
         and not own.has_any(lineage(people, other, cousin_limit)) {
       partners.push(other)
@@ -48,7 +56,8 @@ pub spec fn is_nearest_shared(people: [Person], a: Int, b: Int, id: Int, generat
 
 // The person's family tree has to go back just this far to hold `ancestor`.
 pub spec fn is_above(people: [Person], person: Int, ancestor: Int, generations: Int) -> Bool {
-  descends(people, person, ancestor, generations)
+  generations >= 0
+    and descends(people, person, ancestor, generations)
     and (generations == 0 or not descends(people, person, ancestor, generations - 1))
 }
 
@@ -60,8 +69,32 @@ pub fn nearest_shared(
 ) -> List<SharedAncestor> {
   proved require first < people.size, second < people.size, has_separate_generations(people)
 
+  claim never panics
+  claim every i in 1..result.size { result[i - 1].id < result[i].id }
+  claim every id: Size {
+    result.any(ancestor => ancestor.id == id)
+      == is_nearest_shared(people, first, second, id, generations)
+  }
+
+  claim every ancestor in result {
+    is_above(people, first, ancestor.id, ancestor.above_first)
+      and is_above(people, second, ancestor.id, ancestor.above_second)
+  }
+
   shared = shared_lineage(people, first, second, generations)
   ids = shared.difference(parents_of(people, shared)).keys().sorted()
+  prove every id: Size {
+    ids.has(id) == is_nearest_shared(people, first, second, id, generations)
+  }
+
+  prove every id in ids {
+    id < people.size
+      and is_above(people, first, id, people[first].generation - people[id].generation)
+      and is_above(people, second, id, people[second].generation - people[id].generation)
+  } by {
+    lines_are_equally_long(people, first, id, generations)
+    lines_are_equally_long(people, second, id, generations)
+  }
 
   // Generations don't overlap, so every line of descent from one ancestor is as long.
   ids.map(id => SharedAncestor {
@@ -69,4 +102,32 @@ pub fn nearest_shared(
     above_first: people[first].generation - people[id].generation,
     above_second: people[second].generation - people[id].generation,
   })
+}
+
+proof fn lines_are_equally_long(people: [Person], person: Int, ancestor: Int, generations: Int) {
+  require has_separate_generations(people), 0 <= person < people.size, 0 <= ancestor < people.size
+  require generations >= 0, descends(people, person, ancestor, generations)
+
+  spec gap = people[person].generation - people[ancestor].generation
+  claim is_above(people, person, ancestor, gap)
+
+  spans_the_gap(people, person, ancestor, generations)
+  if gap > 0 { spans_the_gap(people, person, ancestor, gap - 1) }
+}
+
+proof fn spans_the_gap(people: [Person], person: Int, ancestor: Int, generations: Int) {
+  require has_separate_generations(people), 0 <= person < people.size, 0 <= ancestor < people.size
+  require generations >= 0
+
+  spec gap = people[person].generation - people[ancestor].generation
+  claim if descends(people, person, ancestor, generations) {
+    0 <= gap <= generations and descends(people, person, ancestor, gap)
+  }
+
+  decreases generations
+
+  if generations > 0 and people[person].parents is some(parents) {
+    spans_the_gap(people, parents.mother, ancestor, generations - 1)
+    spans_the_gap(people, parents.father, ancestor, generations - 1)
+  }
 }
