@@ -2,8 +2,8 @@
 import random { Rng }
 import ./mixing { are_listed_once }
 import ./orders {
-  Order, are_ids_of, has_turn, turns_are_counted, are_named, couple_of,
-  has_no_unordered_half_siblings, is_named, is_ordered_turn, ordered_in, parents_by_group,
+  Order, are_ids_of, are_named, couple_of, has_no_unordered_half_siblings, has_turn, is_named,
+  is_ordered_turn, ordered_in, parents_by_group,
 }
 import ./pairing { are_same_or_apart, has_couple, may_pair, pair_up }
 import ./pedigree { Person, has_separate_generations, is_generation, sex_by_birth_order }
@@ -110,6 +110,8 @@ pub fn plan_births(
     couples = pair_up(people, adults_by_group[group], cousin_limit, edit rng)
     for index in 0..count {
       invariant births.size == children[..group].sum() + index
+
+      // The earlier groups have all of their children, and the later ones have none yet.
       invariant every other, wanted in children {
         births.count(child => child.group == other)
           == if other < group { wanted } else if other == group { index } else { 0 }
@@ -187,19 +189,6 @@ pub proof fn orders_are_filled(
     }
   }
 
-  prove every place, ids in by_order {
-    every id in ids {
-      0 <= id - first < births.size
-        and births[id - first].parents == couple_of(orders[place])
-        and births[id - first].group == orders[place].group
-    }
-  } by {
-    group = orders[place].group
-    turns_are_counted(orders, place, orders.size)
-    prove has_turn(orders, place, group, id - first - children[..group].sum())
-    is_born_in(births, generation, children, group, id - first)
-  }
-
   prove every index, child in births {
     if index - children[..child.group].sum() < ordered_in(orders, child.group) {
       any ids in by_order {
@@ -214,10 +203,4 @@ pub proof fn orders_are_filled(
       }
     }
   }
-}
-
-proof fn is_born_in(births: [Person], generation: Int, children: [Size], group: Int, index: Int) {
-  require is_generation(births, generation, children), 0 <= group < children.size
-  require 0 <= index - children[..group].sum() < children[group]
-  claim 0 <= index < births.size and births[index].group == group
 }

@@ -28,8 +28,6 @@ pub fn partners_of(
           and may_pair_either_way(people, id, earlier, cousin_limit))
     }
 
-    invariant every i in 1..partners.size { partners[i - 1] < partners[i] }
-
     if people[other].sex != people[id].sex
         and not own.has_any(lineage(people, other, cousin_limit)) {
       partners.push(other)
@@ -92,11 +90,11 @@ pub fn nearest_shared(
       and is_above(people, first, id, people[first].generation - people[id].generation)
       and is_above(people, second, id, people[second].generation - people[id].generation)
   } by {
-    lines_are_equally_long(people, first, id, generations)
-    lines_are_equally_long(people, second, id, generations)
+    spans_the_gap(people, first, id, generations)
+    spans_the_gap(people, second, id, generations)
   }
 
-  // Generations don't overlap, so every line of descent from one ancestor is as long.
+  // Generations don't overlap, so their numbers say how far above an ancestor is.
   ids.map(id => SharedAncestor {
     id,
     above_first: people[first].generation - people[id].generation,
@@ -104,17 +102,7 @@ pub fn nearest_shared(
   })
 }
 
-proof fn lines_are_equally_long(people: [Person], person: Int, ancestor: Int, generations: Int) {
-  require has_separate_generations(people), 0 <= person < people.size, 0 <= ancestor < people.size
-  require generations >= 0, descends(people, person, ancestor, generations)
-
-  spec gap = people[person].generation - people[ancestor].generation
-  claim is_above(people, person, ancestor, gap)
-
-  spans_the_gap(people, person, ancestor, generations)
-  if gap > 0 { spans_the_gap(people, person, ancestor, gap - 1) }
-}
-
+// Every line of descent is as long as the difference between the two people's generations.
 proof fn spans_the_gap(people: [Person], person: Int, ancestor: Int, generations: Int) {
   require has_separate_generations(people), 0 <= person < people.size, 0 <= ancestor < people.size
   require generations >= 0

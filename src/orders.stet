@@ -236,14 +236,8 @@ pub fn parents_by_group(orders: [Order], group_count: Size) -> List<List<Parents
     invariant parents.size == group_count
       and every group, couples in parents { couples.size == ordered_in(orders[..place], group) }
 
-    invariant every group, couples in parents {
-      every turn, couple in couples { is_ordered_turn(orders, group, turn, couple) }
-    }
-
     prove every turn in parents[order.group].size..parents[order.group].size + order.children {
       is_ordered_turn(orders, order.group, turn, couple_of(order))
-    } by {
-      only_one_has_turn(orders, place, order.group, turn)
     }
 
     parents[order.group].grow_by(order.children, Parents {
@@ -295,21 +289,9 @@ pub fn ids_by_order(orders: [Order], children: [Size], first_child: Size) -> Lis
 }
 
 // An order's turns all come before those of any later one for the same group.
-pub proof fn turns_are_counted(orders: [Order], place: Int, later: Int) {
+proof fn turns_are_counted(orders: [Order], place: Int, later: Int) {
   require 0 <= place < later <= orders.size
   claim 0 <= ordered_in(orders[..place], orders[place].group)
   claim ordered_in(orders[..place], orders[place].group) + orders[place].children
     <= ordered_in(orders[..later], orders[place].group)
-}
-
-proof fn only_one_has_turn(orders: [Order], place: Int, group: Int, turn: Int) {
-  require has_turn(orders, place, group, turn)
-  claim is_ordered_turn(orders, group, turn, couple_of(orders[place]))
-
-  prove every other in 0..orders.size {
-    if has_turn(orders, other, group, turn) { other == place }
-  } by {
-    if other < place { turns_are_counted(orders, other, place) }
-    if place < other { turns_are_counted(orders, place, other) }
-  }
 }
