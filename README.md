@@ -106,7 +106,7 @@ Everyone's segments stay in memory, at 32 bytes each, and later generations have
 
 At 10,000 people, one person's shares or one pair's segments took under 0.1 ms. Pairing slows down when nearly everyone is too closely related, each through different ancestors, since each woman then tries each man: 10,000 people with no relatives allowed at all took 12 s to run out of couples.
 
-Orders cost no more than random couples: 10,000 children took 0.1 s either way. Among 10,000 adults, one's possible partners took 2 ms with a limit of 2. Two people's nearest shared ancestors took under 0.1 ms at a depth of 4, and 0.8 s through all of 200 generations.
+Breeding 10,000 children of founders took 0.1 s, with 5,000 orders or with none. Among 10,000 adults, one's possible partners took 2 ms with a limit of 2. Two people's nearest shared ancestors took under 0.1 ms at a depth of 4, and 0.8 s through all of 200 generations.
 
 To get an error and keep the population when a generation won't fit in memory, call `breed` or `breed_with_orders` inside the crate's `stet::Limits::new().memory(bytes).run(…)`. The error's kind is then `TooLarge`, and nothing has changed.
 - The limit is on what the one call adds, and the call may go over it by about twice what the population already holds. A population of 0.6 GB grew to 1.8 GB under a limit of 1 MB. So no limit protects one that has filled a third of the memory.
@@ -116,15 +116,18 @@ To get an error and keep the population when a generation won't fit in memory, c
 These hold for every setup, seed and series of calls.
 - **Coverage.** Everyone's segments cover each chromosome copy exactly, without gaps or overlaps.
 - **Inheritance.** Each position of a child's maternal copy has the origin that one of the mother's two copies has at that position, and likewise for the father.
-- **Relatives.** Every child's parents are a woman and a man with no ancestor in common within the limit. Nobody has children with two partners.
+- **Relatives.** Every child's parents are a woman and a man with no ancestor in common within the limit, whether they were ordered or not. Only adults whom an order names have children with two partners.
+- **Orders.** Each order gets just its number of children, from its own mother and father and in its own group, and the ids that are returned for it are theirs. They're the first of their group, in the list's order. No other child has a parent whom an order names.
 - **Founders** come first, group by group in the setup's numbers, and only they have no parents. Each of a founder's copies is one segment, labeled with their own id and that copy's side.
 - **Origins.** Every segment of a person's names a founder, who is that person or one of their ancestors.
-- **Generations.** `breed` adds the number of children asked for to each group, as women and men in turn, and returns their ids. Their parents are of the generation just before, and the mixing rates gave both some chance of settling in that group. Nobody who was already born changes.
-- **Refusals.** `breed` refuses the wrong number of groups, and rates that name an unknown group or add up to too much. Otherwise it's refused just when a group that's to have children has no possible couple after the adults have moved, and it names such a group. A refusal changes nothing. `new` refuses just a genome that has no chromosomes or is too long, and the other calls just an unknown id.
+- **Generations.** `breed` and `breed_with_orders` add the number of children asked for to each group, as women and men in turn, and return their ids. Their parents are of the generation just before. Unless the child was ordered, the mixing rates gave both some chance of settling in that group. Nobody who was already born changes.
+- **Refusals.** Both calls refuse the wrong number of groups, and then rates that name an unknown group or add up to too much. Next comes the first bad order, with its place and a reason that's true of it. Otherwise they're refused just when a group that's to have more children than its orders give has no possible couple, among the adults whom no order names and after they have moved, and they name such a group. A refusal changes nothing. `new` refuses just a genome that has no chromosomes or is too long, `possible_partners` just an unknown id or an earlier generation's, and the other calls just an unknown id.
 - **True shares.** A share's count of positions is the total length of the person's segments from that group's founders, and the counts add up to the whole genome.
 - **True sharing.** Both people have each segment that's reported as shared. Wherever a copy of one's has the same origin as a copy of the other's, that position is reported exactly once for those two copies, so the lengths add up to the number of such matches. The segments come by chromosome, then by sides, and then by position.
 - **Family trees** hold the person and their ancestors within the given generations, each once and in order of id, and nobody else.
-- `new`, `genome`, `family_tree`, `ancestry` and `shared_segments` never panic, and `breed` only does after 2^56 generations. None of them loops forever.
+- **Possible partners** are everyone of the newest generation and the other sex who has no ancestor in common with the person within the limit, each once and in order of id, and nobody else.
+- **Nearest shared ancestors** are everyone who is in both family trees and has no child who is, each once and in order of id, and nobody else. Each one's two numbers are the depths of the smallest trees that hold them.
+- `new`, `genome`, `family_tree`, `ancestry`, `shared_segments`, `possible_partners` and `nearest_shared_ancestors` never panic, and the two calls that breed only do after 2^56 generations. None of them loops forever.
 
 ### Where the proofs stop
 - They say what may come of chance, and not how likely it is. A library that never crossed over, or gave all of a group's children to one couple, would meet them. The tests below cover that.
@@ -135,10 +138,12 @@ These hold for every setup, seed and series of calls.
 A length or a spacing of 0, a single rate over a million, or any number but the seed that's over 2^56, is rejected before the call begins, as `InvalidArgument`. So `usize::MAX` can't stand for "no limit".
 
 ## What's only tested
-- That copies really are shuffled: crossovers come independently and at the setup's spacing, either copy is as likely to be passed on, and siblings share half on average.
+- That copies really are shuffled: crossovers come independently and at the setup's spacing, either copy is as likely to be passed on, siblings share half on average and half siblings a quarter, and each ordered child gets fresh draws.
 - That among unrelated adults each couple is as likely to form, and that birth order favors no man when some are ruled out. The limit on relatives makes some possible couples likelier than others.
-- That each couple is as likely to get a child, and that adults move at the mixing rates.
-- That a seed gives the same population each time, and that different generations and seeds don't repeat each other's draws. The compiler checks that `new` and `breed` use no clock and no outside randomness.
+- That each random couple is as likely to get a child, and that adults move at the mixing rates.
+- That a seed gives the same population each time, and that different generations and seeds don't repeat each other's draws. The compiler checks that `new` and the calls that breed use no clock and no outside randomness.
+- That `breed_with_orders` with no orders gives what `breed` does.
+- Which reason is given for an order that's bad in several ways.
 - That `TooLarge` leaves the population as it was, and that `AnswerLost` leaves it with the whole new generation.
-- The shares' fractions, that no segment is split needlessly, and the details of refusals other than `breed`'s `CannotBreed`.
+- The shares' fractions, that no segment is split needlessly, and the details of refusals other than `CannotBreed` and `BadOrder`.
 - The Rust harness, and the passing of values to and from Rust. Its tests check coverage, inheritance and the limit again on 22,000 human-sized genomes.
