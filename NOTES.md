@@ -1,20 +1,20 @@
 # Notes
 
 ## Open questions about the spec
-None.
+- **May a drawn parent also pair at random?** The ticket for open orders doesn't say. They don't, since that would give them a second partner, against rule 3. So draws can leave a group with no random couple, and rule 10 now allows that refusal.
 
 ## Rules that must always hold
 1. **Coverage.** A person's segments cover each chromosome copy exactly, without gaps or overlaps.
 2. **Inheritance.** Every position of a child's copy comes from the same position in one of that parent's two copies.
-3. **Relatives.** No couple, ordered or random, is closer than the configured limit. Only adults who are named in orders have more than one partner.
+3. **Relatives.** No couple, named, drawn or random, is closer than the configured limit. Only adults who are named in orders have more than one partner.
 4. **True shares.** A person's ancestry shares are what their segments say, and add up to their whole genome.
 5. **True sharing.** The segments reported for two people are all that they inherited in common, and nothing else. No position is reported twice for the same two copies.
-6. **Repeatable.** The same inputs and seed give the same population, and a refused request changes nothing.
+6. **Repeatable.** The same inputs and seed give the same population, with the same drawn parents, and a refused request changes nothing.
 7. **Founders.** The founders are in the setup's groups, and each of their copies is labeled with their own id and its own side.
 8. **Origins.** Every segment of a person's names a founder, who is that person or one of their ancestors.
 9. **Generations.** Each group gets the number of children asked for, counting its ordered ones. Generations don't overlap, and only the newest one pairs.
-10. **Refusals.** A valid request to breed is refused only if a group that's to have more children than its orders give has no possible couple among the adults whom no order names.
-11. **Orders.** Each order gets exactly its children, from the parents that it names, and those parents have no children but the ordered ones.
+10. **Refusals.** A valid request to breed is refused only if nobody can be drawn for an open order, or if a group that's to have more children than its orders give has no possible couple among the adults whom no order names or draws.
+11. **Orders.** Each order gets exactly its children, from the parents that it names, or from the one that it names and one drawn parent, who was born in the group that it gives. Those parents have no children but the ordered ones.
 12. **True kinship.** The possible partners and the nearest shared ancestors are exactly what the pedigree says.
 
 ## Other rules
@@ -36,11 +36,17 @@ None.
 ### Orders
 - An order names a woman and a man of the newest generation, from any groups and whatever the rates, the group where their children are born, and how many they have. An adult may be in several orders, with the same partner or others.
 - One shared ancestor within the limit bars a couple, so a limit of 1 bars half siblings too.
-- Adults who are named in an order neither move nor pair at random.
+- Adults whom an order names or draws neither move nor pair at random.
 - Within a group, ordered children get the first ids, in the list's order. The rest of the group's number go to its random couples.
 - With no orders, a seed gives just what `breed` gives.
-- A wrong number of groups and bad rates are refused first, then the first bad order, and last a group that needs a random couple and has none.
-- A bad order is refused with its place in the list, from 0, and the first of these reasons that applies, taking the mother before the father within each: an unknown person, a parent who isn't of the newest generation, a parent of the wrong sex, an unknown group, no children, parents too closely related (naming their shared ancestor with the highest id), and taking its group's ordered children past that group's number.
+- A wrong number of groups and bad rates are refused first, then the first bad order, then the first open order for which nobody can be drawn, and last a group that needs a random couple and has none.
+- A bad order is refused with its place in the list, from 0, and the first of these reasons that applies, taking the mother before the father within each: both parents left open, an unknown person, a parent who isn't of the newest generation, a parent of the wrong sex, an unknown group to draw from, an unknown group for the children, no children, parents too closely related (naming their shared ancestor with the highest id), and taking its group's ordered children past that group's number.
+
+### Open orders
+- An order may leave its mother or its father open, and give a group to draw them from. All of its children have that one drawn parent.
+- Those who can be drawn are the adults of the newest generation and the right sex who were born in that group, whatever the rates. That leaves out anyone whom any order in the list names, whom an earlier order drew, or who is closer to the named parent than the limit. Each of the rest is as likely.
+- Draws go in the list's order, and don't look ahead. So one may take the only adult whom a later order could have had, or whom a group needed for a random couple, where another seed wouldn't.
+- Only open orders use random numbers to get their parents, so a seed gives a list with none what it gave before there were open orders.
 
 ### Kinship
 - An adult's possible partners are everyone, in any group, with whom they could be ordered a child, in order of id. An unknown person is refused, and so is one of an earlier generation.
