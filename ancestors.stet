@@ -6,7 +6,9 @@ import ./src/genome {
   names_founder, no_new_founder,
 }
 import ./src/kinship { SharedAncestor, is_above, is_nearest_shared, nearest_shared, partners_of }
-import ./src/mixing { BadMixing, MixingRate, are_valid_rates, is_settlement, may_settle, settle }
+import ./src/mixing {
+  BadMixing, MixingRate, are_valid_rates, check_rates, is_settlement, may_settle, settle,
+}
 import ./src/orders {
   BadOrder, Order, are_ids_of, are_valid_orders, couple_of, is_first_bad_order, is_named,
   check_orders, has_no_unordered_half_siblings, ids_by_order, may_order,
@@ -328,13 +330,14 @@ fn Population.next_generation(
 
   group_count = @setup.founders.size
   if children.size != group_count { fail :wrong_group_count(group_count, children.size) }
+  check_rates(mixing, group_count)
+  check_orders(orders, @people, @generation, children, @setup.cousin_limit)
 
   // Each generation has its own stream of numbers, so a refused attempt uses up none.
   number = Size.of(@generation + 1) else out_of_generations()
   var rng = random.stream(@setup.seed, number)
 
   adults = settle(@people, @first_adult, group_count, mixing, orders, edit rng)
-  check_orders(orders, @people, @generation, children, @setup.cousin_limit)
   proof if orders.is_empty() { couples_without_mixing(self, adults, mixing) }
   births = plan_births(@people, adults, children, orders, number, @setup.cousin_limit, edit rng)
   genomes = @conceive_all(births, edit rng)

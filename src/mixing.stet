@@ -75,6 +75,20 @@ pub spec fn is_settlement(
     }
 }
 
+pub fn check_rates(rates: [MixingRate], group_count: Size) fails BadMixing {
+  claim never panics
+  claim succeeds == are_valid_rates(rates, group_count)
+
+  for rate in rates {
+    if rate.from >= group_count { fail :unknown_group(rate.from) }
+    if rate.to >= group_count { fail :unknown_group(rate.to) }
+  }
+
+  for group, leaving in rates_by_source(rates, group_count) {
+    if leaving.sum(rate => i128(rate.per_million)) > million { fail :rates_too_high(group) }
+  }
+}
+
 // Returns the adults who settle in each group. The adults are everyone from `first_adult` on, and
 // each moves at most once. Those whom an order names are left out.
 pub fn settle(
@@ -84,13 +98,11 @@ pub fn settle(
   rates: [MixingRate],
   orders: [Order],
   edit rng: Rng,
-) -> List<List<Size>> fails BadMixing {
+) -> List<List<Size>> {
   proved require every person in people { person.group < group_count }
+  proved require are_valid_rates(rates, group_count)
   claim never panics
-  claim succeeds == are_valid_rates(rates, group_count)
-  claim if succeeds {
-    result.size == group_count and is_settlement(result, people, first_adult, rates, orders)
-  }
+  claim result.size == group_count and is_settlement(result, people, first_adult, rates, orders)
 
   rates_from = rates_by_source(rates, group_count)
   named = named_adults(orders)
@@ -119,13 +131,10 @@ pub fn settle(
   settled
 }
 
-fn rates_by_source(rates: [MixingRate], group_count: Size) -> List<List<MixingRate>>
-    fails BadMixing {
-  claim succeeds == are_valid_rates(rates, group_count)
-  claim if succeeds {
-    result.size == group_count
-      and every group, leaving in result { leaving == rates.filter(rate => rate.from == group) }
-  }
+fn rates_by_source(rates: [MixingRate], group_count: Size) -> List<List<MixingRate>> {
+  proved require every rate in rates { rate.from < group_count }
+  claim result.size == group_count
+    and every group, leaving in result { leaving == rates.filter(rate => rate.from == group) }
 
   var rates_from = List.filled(group_count, List<MixingRate>())
   for i, rate in rates {
@@ -133,13 +142,7 @@ fn rates_by_source(rates: [MixingRate], group_count: Size) -> List<List<MixingRa
       leaving == rates[..i].filter(each => each.from == group)
     }
 
-    if rate.from >= group_count { fail :unknown_group(rate.from) }
-    if rate.to >= group_count { fail :unknown_group(rate.to) }
     rates_from[rate.from].push(rate)
-  }
-
-  for group, leaving in rates_from {
-    if leaving.sum(rate => i128(rate.per_million)) > million { fail :rates_too_high(group) }
   }
 
   rates_from

@@ -8,6 +8,7 @@ fn rate(from: Size, to: Size, per_million: PerMillion) -> MixingRate {
 fn settle_from(groups: [Size], rates: [MixingRate], seed: u64 = 1) -> List<List<Size>> {
   people = groups.map(group => Person { generation: 0, group, sex: :female, parents: none })
   var rng = random.new(seed)
+  check_rates(rates, 3)
   settle(people, 0, 3, rates, [], edit rng)
 }
 
