@@ -10,8 +10,8 @@ import ./src/mixing {
   BadMixing, MixingRate, are_valid_rates, check_rates, is_settlement, may_settle, settle,
 }
 import ./src/orders {
-  BadOrder, Order, are_ids_of, are_valid_orders, couple_of, is_first_bad_order, is_named,
-  check_orders, has_no_unordered_half_siblings, ids_by_order, may_order,
+  BadOrder, Order, are_ids_of, are_valid_orders, couple_of, is_chosen, is_first_bad_order,
+  check_orders, choose_parents, has_no_unordered_half_siblings, ids_by_order, may_order,
 }
 import ./src/pairing {
   births_keep_limit, has_couple, has_native_couple, has_no_half_siblings, keeps_limit,
@@ -239,6 +239,7 @@ export fn Population.breed_with_orders(
   claim if succeeds { result.all == range_list(first, @people.size) }
 
   // **Orders.** Each gets its number of children, from its parents and in its group.
+  spec chosen = orders.map(order => couple_of(order))
   claim if succeeds {
     result.by_order.size == orders.size and every place, ids in result.by_order {
       are_ids_of(ids, orders, place, children, first) and every id in ids {
@@ -254,8 +255,8 @@ export fn Population.breed_with_orders(
     every id in first..@people.size {
       (any ids in result.by_order { ids.has(id) })
         or (@people[id].parents is some(couple)
-          and may_pair_at_random(old @people, couple.mother, @people[id].group, mixing, orders)
-          and may_pair_at_random(old @people, couple.father, @people[id].group, mixing, orders))
+          and may_pair_at_random(old @people, couple.mother, @people[id].group, mixing, chosen)
+          and may_pair_at_random(old @people, couple.father, @people[id].group, mixing, chosen))
     }
   }
 
@@ -275,7 +276,7 @@ export fn Population.breed_with_orders(
       and is_first_bad_order(refusal, orders, old @people, old @generation, children, limit)
   } else {
     last settle returned adults
-      and is_settlement(adults, old @people, old @first_adult, mixing, orders)
+      and is_settlement(adults, old @people, old @first_adult, mixing, chosen)
       and if any group in 0..groups {
         lacks_couple(old @people, adults, children, orders, limit, group)
       } {
@@ -289,21 +290,24 @@ export fn Population.breed_with_orders(
   next = @next_generation(children, mixing, orders)
   newborns = Newborns { all: @ids_of(next), by_order: ids_by_order(orders, children, @people.size) }
   proof orders_are_filled(
-    next.people, next.number, children, orders, newborns.by_order, @people.size,
+    next.people, next.number, children, orders, next.chosen, newborns.by_order, @people.size,
   )
   @admit(next)
   newborns
 }
 
-// No order names this person, and the rates give them some chance of settling in the group.
+// This person is in no order's couple, and the rates give them some chance of settling in the
+// group.
 spec fn may_pair_at_random(
   people: [Person],
   id: Int,
   group: Int,
   mixing: [MixingRate],
-  orders: [Order],
+  chosen: [Parents],
 ) -> Bool {
-  0 <= id < people.size and not is_named(orders, id) and may_settle(mixing, people[id].group, group)
+  0 <= id < people.size
+    and not is_chosen(chosen, id)
+    and may_settle(mixing, people[id].group, group)
 }
 
 // A generation that's ready to join the population. A host loses the whole population if a memory
@@ -313,6 +317,8 @@ data NextGeneration {
   number: Size,
   people: List<Person>,
   genomes: List<List<ChromosomePair>>,
+  // Each order's couple.
+  chosen: ProofOnly<List<Parents>>,
   // This is none if the population has room already.
   room: Room?,
 }
@@ -337,11 +343,19 @@ fn Population.next_generation(
   number = Size.of(@generation + 1) else out_of_generations()
   var rng = random.stream(@setup.seed, number)
 
-  adults = settle(@people, @first_adult, group_count, mixing, orders, edit rng)
+  chosen = choose_parents(orders)
+  adults = settle(@people, @first_adult, group_count, mixing, chosen, edit rng)
   proof if orders.is_empty() { couples_without_mixing(self, adults, mixing) }
-  births = plan_births(@people, adults, children, orders, number, @setup.cousin_limit, edit rng)
+  births =
+    plan_births(@people, adults, children, orders, chosen, number, @setup.cousin_limit, edit rng)
   genomes = @conceive_all(births, edit rng)
-  NextGeneration { number, room: @room_to_add(births.size), people: births, genomes }
+  NextGeneration {
+    number,
+    room: @room_to_add(births.size),
+    people: births,
+    genomes,
+    chosen: proof_only(chosen),
+  }
 }
 
 fn Population.room_to_add(self, count: Size) -> Room? {
@@ -380,7 +394,7 @@ fn Population.admit(edit self, take next: NextGeneration) {
   claim @people == old @people + (old next).people and @genomes == old @genomes + (old next).genomes
   claim @generation == (old next).number
 
-  NextGeneration { number, people, genomes, room } = take next
+  NextGeneration { number, people, genomes, room, .. } = take next
   proof births_keep_limit(@people, people, @setup.cousin_limit)
 
   if take room is some(spare) {

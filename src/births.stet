@@ -2,11 +2,11 @@
 import random { Rng }
 import ./mixing { are_listed_once }
 import ./orders {
-  Order, are_ids_of, are_named, couple_of, has_no_unordered_half_siblings, has_turn, is_named,
-  is_ordered_turn, ordered_in, parents_by_group,
+  Order, are_ids_of, has_no_unordered_half_siblings, has_turn, is_chosen, is_ordered_turn,
+  ordered_in, parents_by_group, share_only_named,
 }
 import ./pairing { are_same_or_apart, has_couple, may_pair, pair_up }
-import ./pedigree { Person, has_separate_generations, is_generation, sex_by_birth_order }
+import ./pedigree { Parents, Person, has_separate_generations, is_generation, sex_by_birth_order }
 
 // Why a generation wasn't bred.
 pub type CannotBreed =
@@ -48,6 +48,7 @@ pub spec fn are_planned(
   adults_by_group: [List<Size>],
   children: [Size],
   orders: [Order],
+  chosen: [Parents],
   cousin_limit: Int,
 ) -> Bool {
   every index, child in births {
@@ -56,7 +57,7 @@ pub spec fn are_planned(
       and child.parents is some(couple)
       and may_pair(people, couple, cousin_limit)
       and if index - children[..child.group].sum() < ordered_in(orders, child.group) {
-        is_ordered_turn(orders, child.group, index - children[..child.group].sum(), couple)
+        is_ordered_turn(orders, chosen, child.group, index - children[..child.group].sum(), couple)
       } else {
         adults_by_group[child.group].has(couple.mother)
           and adults_by_group[child.group].has(couple.father)
@@ -65,23 +66,26 @@ pub spec fn are_planned(
 }
 
 // Pairs the adults of each group. The group's ordered children come first, and each of the rest
-// goes to a random couple.
+// goes to a random couple. `chosen` has each order's couple.
 pub fn plan_births(
   people: [Person],
   adults_by_group: [List<Size>],
   children: [Size],
   orders: [Order],
+  chosen: [Parents],
   generation: Size,
   cousin_limit: Size,
   edit rng: Rng,
 ) -> List<Person> fails CannotBreed {
   require adults_by_group.size == children.size
   proved require every adults in adults_by_group {
-    every id in adults { id < people.size and not is_named(orders, id) }
+    every id in adults { id < people.size and not is_chosen(chosen, id) }
   }
 
-  proved require every order in orders {
-    order.group < children.size and may_pair(people, couple_of(order), cousin_limit)
+  proved require chosen.size == orders.size, every order in orders { order.group < children.size }
+  proved require every couple in chosen {
+    may_pair(people, couple, cousin_limit)
+      and every other in chosen { share_only_named(orders, couple, other) }
   }
 
   proved require are_listed_once(adults_by_group), has_separate_generations(people)
@@ -101,10 +105,10 @@ pub fn plan_births(
   }
 
   claim if succeeds {
-    are_planned(result, people, adults_by_group, children, orders, cousin_limit)
+    are_planned(result, people, adults_by_group, children, orders, chosen, cousin_limit)
   }
 
-  ordered = parents_by_group(orders, children.size)
+  ordered = parents_by_group(orders, chosen, children.size)
   var births = List<Person>()
   for group, count in children {
     couples = pair_up(people, adults_by_group[group], cousin_limit, edit rng)
@@ -119,12 +123,12 @@ pub fn plan_births(
 
       // A group is refused at its first child who wasn't ordered, or not at all.
       invariant index <= ordered[group].size or not couples.is_empty()
-      invariant are_planned(births, people, adults_by_group, children, orders, cousin_limit)
+      invariant are_planned(births, people, adults_by_group, children, orders, chosen, cousin_limit)
       invariant has_no_unordered_half_siblings(births, orders)
       invariant every child in births {
         child.group <= group
           and child.parents is some(couple)
-          and (are_named(orders, couple)
+          and (chosen.has(couple)
             or (adults_by_group[child.group].has(couple.mother)
               and adults_by_group[child.group].has(couple.father)
               and if child.group == group { couples.has(couple) }))
@@ -133,8 +137,8 @@ pub fn plan_births(
       parents = ordered[group].get(index) else rng.choice(couples) else fail :no_couple(group)
 
       prove if index < ordered[group].size {
-        is_ordered_turn(orders, group, index, parents)
-          and are_named(orders, parents)
+        is_ordered_turn(orders, chosen, group, index, parents)
+          and chosen.has(parents)
           and may_pair(people, parents, cousin_limit)
       }
 
@@ -158,6 +162,7 @@ pub proof fn orders_are_filled(
   generation: Int,
   children: [Size],
   orders: [Order],
+  chosen: [Parents],
   by_order: [List<Size>],
   first: Int,
 ) {
@@ -166,17 +171,24 @@ pub proof fn orders_are_filled(
   require every index, child in births {
     if index - children[..child.group].sum() < ordered_in(orders, child.group) {
       child.parents is some(couple)
-        and is_ordered_turn(orders, child.group, index - children[..child.group].sum(), couple)
+        and is_ordered_turn(
+          orders,
+          chosen,
+          child.group,
+          index - children[..child.group].sum(),
+          couple,
+        )
     }
   }
 
+  require chosen.size == orders.size
   require by_order.size == orders.size
     and every place, ids in by_order { are_ids_of(ids, orders, place, children, first) }
 
   claim every place, ids in by_order {
     every id in ids {
       0 <= id - first < births.size
-        and births[id - first].parents == couple_of(orders[place])
+        and births[id - first].parents == chosen[place]
         and births[id - first].group == orders[place].group
     }
   }

@@ -1,7 +1,7 @@
 // Moves adults between groups before they pair.
 import random { Rng }
-import ./orders { Order, is_named, named_adults }
-import ./pedigree { Person }
+import ./orders { chosen_adults, is_chosen }
+import ./pedigree { Parents, Person }
 
 // Rates are whole numbers, so that whether they add up to more than everyone is never a matter of
 // rounding.
@@ -53,23 +53,23 @@ pub spec fn are_listed_once(settled: [List<Size>]) -> Bool {
   }
 }
 
-// Each adult whom no order names is in exactly one group, which the rates allow, and nobody else is
-// in any.
+// Each adult who is in no order's couple is in exactly one group, which the rates allow, and nobody
+// else is in any.
 pub spec fn is_settlement(
   settled: [List<Size>],
   people: [Person],
   first_adult: Int,
   rates: [MixingRate],
-  orders: [Order],
+  chosen: [Parents],
 ) -> Bool {
   are_listed_once(settled)
     and every adult in first_adult..people.size {
-      is_named(orders, adult) or any ids in settled { ids.has(adult) }
+      is_chosen(chosen, adult) or any ids in settled { ids.has(adult) }
     }
     and every group, ids in settled {
       every id in ids {
         first_adult <= id < people.size
-          and not is_named(orders, id)
+          and not is_chosen(chosen, id)
           and may_settle(rates, people[id].group, group)
       }
     }
@@ -90,38 +90,38 @@ pub fn check_rates(rates: [MixingRate], group_count: Size) fails BadMixing {
 }
 
 // Returns the adults who settle in each group. The adults are everyone from `first_adult` on, and
-// each moves at most once. Those whom an order names are left out.
+// each moves at most once. Those in `chosen`, the orders' couples, are left out.
 pub fn settle(
   people: [Person],
   first_adult: Size,
   group_count: Size,
   rates: [MixingRate],
-  orders: [Order],
+  chosen: [Parents],
   edit rng: Rng,
 ) -> List<List<Size>> {
   proved require every person in people { person.group < group_count }
   proved require are_valid_rates(rates, group_count)
   claim never panics
-  claim result.size == group_count and is_settlement(result, people, first_adult, rates, orders)
+  claim result.size == group_count and is_settlement(result, people, first_adult, rates, chosen)
 
   rates_from = rates_by_source(rates, group_count)
-  named = named_adults(orders)
+  taken = chosen_adults(chosen)
   var settled = List.filled(group_count, List<Size>())
   for adult in first_adult..people.size {
     invariant are_listed_once(settled)
     invariant every group, ids in settled {
       every id in ids {
         first_adult <= id < adult
-          and not is_named(orders, id)
+          and not is_chosen(chosen, id)
           and may_settle(rates, people[id].group, group)
       }
     }
 
     invariant every done in first_adult..adult {
-      is_named(orders, done) or any ids in settled { ids.has(done) }
+      is_chosen(chosen, done) or any ids in settled { ids.has(done) }
     }
 
-    if named.has(adult) { continue }
+    if taken.has(adult) { continue }
 
     home = people[adult].group
     group = destination(rates_from[home], rng.below(million)) else home

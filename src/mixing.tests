@@ -45,10 +45,10 @@ test "rates that make no sense are refused, even if nobody is there to move" {
   expect settle_from([], [rate(0, 2, million), rate(1, 2, million)]) succeeds
 }
 
-test "adults whom an order names settle nowhere" {
+test "adults in an order's couple settle nowhere" {
   people = List.filled(5, Person { generation: 0, group: 0, sex: :female, parents: none })
-  orders = [0, 4].map(mother => Order { mother, father: 1, group: 0, children: 1 })
+  chosen = [0, 4].map(mother => Parents { mother, father: 1 })
   var rng = random.new(1)
-  expect settle(people, 0, 2, [], orders, edit rng) == [[2, 3], []]
-  expect settle(people, 0, 2, [rate(0, 1, million)], orders, edit rng) == [[], [2, 3]]
+  expect settle(people, 0, 2, [], chosen, edit rng) == [[2, 3], []]
+  expect settle(people, 0, 2, [rate(0, 1, million)], chosen, edit rng) == [[], [2, 3]]
 }

@@ -49,19 +49,24 @@ pub spec fn is_named(orders: [Order], id: Int) -> Bool {
   any order in orders { order.mother == id or order.father == id }
 }
 
+// This person is in one of the couples.
+pub spec fn is_chosen(chosen: [Parents], id: Int) -> Bool {
+  any couple in chosen { couple.mother == id or couple.father == id }
+}
+
 // Only those whom the orders name have children with more than one partner.
 pub spec fn has_no_unordered_half_siblings(people: [Person], orders: [Order]) -> Bool {
   every a in people {
     every b in people {
-      if a.parents is some(hers) and b.parents is some(his) {
-        are_same_or_apart(hers, his) or are_named(orders, hers)
-      }
+      if a.parents is some(hers) and b.parents is some(his) { share_only_named(orders, hers, his) }
     }
   }
 }
 
-pub spec fn are_named(orders: [Order], couple: Parents) -> Bool {
-  is_named(orders, couple.mother) and is_named(orders, couple.father)
+// If these couples have just one person in common, an order names that person.
+pub spec fn share_only_named(orders: [Order], a: Parents, b: Parents) -> Bool {
+  are_same_or_apart(a, b)
+    or is_named(orders, if a.mother == b.mother { a.mother } else { a.father })
 }
 
 // A group's children are born in turns, which count from 0. The order at `place` has this turn,
@@ -72,11 +77,18 @@ pub spec fn has_turn(orders: [Order], place: Int, group: Int, turn: Int) -> Bool
     and 0 <= turn - ordered_in(orders[..place], group) < orders[place].children
 }
 
-// An order has this turn, and it names this couple.
-pub spec fn is_ordered_turn(orders: [Order], group: Int, turn: Int, couple: Parents) -> Bool {
+// An order has this turn, and this is its couple. `chosen` has each order's, at the order's place.
+pub spec fn is_ordered_turn(
+  orders: [Order],
+  chosen: [Parents],
+  group: Int,
+  turn: Int,
+  couple: Parents,
+) -> Bool {
   (any place in 0..orders.size { has_turn(orders, place, group, turn) })
-    and every place, order in orders {
-      if has_turn(orders, place, group, turn) { couple == couple_of(order) }
+    and chosen.size == orders.size
+    and every place in 0..orders.size {
+      if has_turn(orders, place, group, turn) { couple == chosen[place] }
     }
 }
 
@@ -208,27 +220,36 @@ fn problem_with(
   none
 }
 
-pub fn named_adults(orders: [Order]) -> Set<Size> {
-  claim every id: Size { result.has(id) == is_named(orders, id) }
+// Returns each order's couple.
+pub fn choose_parents(orders: [Order]) -> List<Parents> {
+  orders.map(order => Parents { mother: order.mother, father: order.father })
+}
 
-  var named = Set<Size>()
-  for order in orders {
-    named.add(order.mother)
-    named.add(order.father)
+pub fn chosen_adults(chosen: [Parents]) -> Set<Size> {
+  claim every id: Size { result.has(id) == is_chosen(chosen, id) }
+
+  var adults = Set<Size>()
+  for couple in chosen {
+    adults.add(couple.mother)
+    adults.add(couple.father)
   }
 
-  named
+  adults
 }
 
 // Returns the parents of each group's ordered children, one entry for each child, in birth order.
-pub fn parents_by_group(orders: [Order], group_count: Size) -> List<List<Parents>> {
-  proved require every order in orders { order.group < group_count }
+pub fn parents_by_group(
+  orders: [Order],
+  chosen: [Parents],
+  group_count: Size,
+) -> List<List<Parents>> {
+  proved require chosen.size == orders.size, every order in orders { order.group < group_count }
 
   claim result.size == group_count
     and every group, couples in result { couples.size == ordered_in(orders, group) }
 
   claim every group, couples in result {
-    every turn, couple in couples { is_ordered_turn(orders, group, turn, couple) }
+    every turn, couple in couples { is_ordered_turn(orders, chosen, group, turn, couple) }
   }
 
   var parents = List.filled(group_count, List<Parents>())
@@ -237,13 +258,10 @@ pub fn parents_by_group(orders: [Order], group_count: Size) -> List<List<Parents
       and every group, couples in parents { couples.size == ordered_in(orders[..place], group) }
 
     prove every turn in parents[order.group].size..parents[order.group].size + order.children {
-      is_ordered_turn(orders, order.group, turn, couple_of(order))
+      is_ordered_turn(orders, chosen, order.group, turn, chosen[place])
     }
 
-    parents[order.group].grow_by(order.children, Parents {
-      mother: order.mother,
-      father: order.father,
-    })
+    parents[order.group].grow_by(order.children, chosen[place])
   }
 
   parents
