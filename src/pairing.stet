@@ -58,7 +58,7 @@ pub spec fn are_same_or_apart(a: Parents, b: Parents) -> Bool {
 }
 
 // An adult who has no partner yet. The lineage is kept, since many partners may be tried.
-data Single { id: Size, lineage: Set<Size> }
+pub data Single { id: Size, lineage: Set<Size> }
 
 // Returns couples, with nobody in two of them. Each woman in turn takes a random man who's free and
 // unrelated, so no two adults who stay single could have been paired with each other.
