@@ -1,6 +1,7 @@
 // Breeds a fictional population whose true ancestry is known.
 import random
 import ./src/births { CannotBreed, lacks_couple, orders_are_filled, plan_births }
+import ./src/drawing { are_chosen, choose_parents, has_nobody_to_draw }
 import ./src/genome {
   ChromosomePair, conceive, founder_genome, has_own_labels, is_complete, is_inherited,
   names_founder, no_new_founder,
@@ -10,8 +11,8 @@ import ./src/mixing {
   BadMixing, MixingRate, are_valid_rates, check_rates, is_settlement, may_settle, settle,
 }
 import ./src/orders {
-  BadOrder, Order, are_ids_of, are_valid_orders, couple_of, is_chosen, is_first_bad_order,
-  check_orders, choose_parents, has_no_unordered_half_siblings, ids_by_order, may_order,
+  BadOrder, Order, are_ids_of, are_valid_orders, is_chosen, is_first_bad_order, check_orders,
+  has_no_unordered_half_siblings, ids_by_order, may_order,
 }
 import ./src/pairing {
   births_keep_limit, has_couple, has_native_couple, has_no_half_siblings, keeps_limit,
@@ -217,8 +218,10 @@ export fn Population.breed(edit self, children: [Size], mixing: [MixingRate]) ->
 }
 
 // Breeds the next generation as `breed` does, except that each order's parents have just the
-// children that their orders give them, and neither move nor pair at random. A group's number
-// includes its ordered children, who come first. Don't retry after an AnswerLost error.
+// children that their orders give them, and neither move nor pair at random. A parent who is left
+// open is drawn from those whom no order names, no earlier order drew and the limit allows. A
+// group's number includes its ordered children, who come first. Don't retry after an AnswerLost
+// error.
 export fn Population.breed_with_orders(
   edit self,
   children: [Size],
@@ -238,21 +241,31 @@ export fn Population.breed_with_orders(
   claim if succeeds { is_generation(@people[first..], @generation, children) }
   claim if succeeds { result.all == range_list(first, @people.size) }
 
-  // **Orders.** Each gets its number of children, from its parents and in its group.
-  spec chosen = orders.map(order => couple_of(order))
+  // **Orders.** Each has the parents that it names, or one of them and one who could be drawn.
+  spec limit = (old @setup).cousin_limit
   claim if succeeds {
-    result.by_order.size == orders.size and every place, ids in result.by_order {
-      are_ids_of(ids, orders, place, children, first) and every id in ids {
-        first <= id < @people.size
-          and @people[id].parents == couple_of(orders[place])
-          and @people[id].group == orders[place].group
-      }
-    }
+    last choose_parents returned chosen
+      and chosen.size == orders.size
+      and are_chosen(chosen, orders, old @people, old @first_adult, limit)
   }
 
-  // Any other child's parents are named in no order, and settled where the rates allow.
+  // Each gets its number of children, from that couple and in its group.
   claim if succeeds {
-    every id in first..@people.size {
+    last choose_parents returned chosen
+      and result.by_order.size == orders.size
+      and chosen.size == orders.size
+      and every place, ids in result.by_order {
+        are_ids_of(ids, orders, place, children, first) and every id in ids {
+          first <= id < @people.size
+            and @people[id].parents == chosen[place]
+            and @people[id].group == orders[place].group
+        }
+      }
+  }
+
+  // Any other child's parents are in no order's couple, and settled where the rates allow.
+  claim if succeeds {
+    last choose_parents returned chosen and every id in first..@people.size {
       (any ids in result.by_order { ids.has(id) })
         or (@people[id].parents is some(couple)
           and may_pair_at_random(old @people, couple.mother, @people[id].group, mixing, chosen)
@@ -266,7 +279,6 @@ export fn Population.breed_with_orders(
 
   // **Refusals.** They come in this order.
   spec groups = (old @setup).founders.size
-  spec limit = (old @setup).cousin_limit
   claim if children.size != groups {
     fails :wrong_group_count(expected, given) and expected == groups and given == children.size
   } else if not are_valid_rates(mixing, groups) {
@@ -274,8 +286,13 @@ export fn Population.breed_with_orders(
   } else if not are_valid_orders(orders, old @people, old @generation, children, limit) {
     fails BadOrder(refusal)
       and is_first_bad_order(refusal, orders, old @people, old @generation, children, limit)
+  } else if fails BadOrder(refusal) {
+    has_nobody_to_draw(refusal, orders, old @people, old @first_adult, limit)
   } else {
-    last settle returned adults
+    last choose_parents returned chosen
+      and chosen.size == orders.size
+      and are_chosen(chosen, orders, old @people, old @first_adult, limit)
+      and last settle returned adults
       and is_settlement(adults, old @people, old @first_adult, mixing, chosen)
       and if any group in 0..groups {
         lacks_couple(old @people, adults, children, orders, limit, group)
@@ -343,7 +360,7 @@ fn Population.next_generation(
   number = Size.of(@generation + 1) else out_of_generations()
   var rng = random.stream(@setup.seed, number)
 
-  chosen = choose_parents(orders)
+  chosen = choose_parents(orders, @people, @first_adult, @setup.cousin_limit, edit rng)
   adults = settle(@people, @first_adult, group_count, mixing, chosen, edit rng)
   proof if orders.is_empty() { couples_without_mixing(self, adults, mixing) }
   births =

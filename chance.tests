@@ -140,7 +140,13 @@ test "no two copies are shuffled alike, in any child, generation or run" {
 
 test "each ordered child's copies are shuffled afresh, even if an order is repeated" {
   var population = outbred([64], 2)
-  orders = [0, 0, 2].map(mother => Order { mother, father: 1, group: 0, children: 10 })
+  orders = [0, 0, 2].map(mother => Order {
+    mother: :named(mother),
+    father: :named(1),
+    group: 0,
+    children: 10,
+  })
+
   children = population.breed_with_orders([40], [], orders).all
   expect Set.of(shuffles(population, children, 0)).size == 40 * 2
 }

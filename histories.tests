@@ -19,9 +19,15 @@ fn in_both_trees(people: [Person], a: Size, b: Size, depth: Int) -> List<Size> {
   List.filled_by(people.size, id => Size(id)).filter(id => of_a.has(id) and of_b.has(id))
 }
 
+fn named_couple(order: Order) -> Parents {
+  (:named(mother), :named(father)) = (order.mother, order.father) else panic("no order is open")
+  Parents { mother, father }
+}
+
 // Returns every reason to refuse the last of these orders, in the order in which they count.
 fn plain_problems(people: [Person], orders: [Order], cousin_limit: Few) -> List<OrderProblem> {
-  Order { mother, father, group, children } = orders[orders.size - 1]
+  Order { group, children, .. } = orders[orders.size - 1]
+  Parents { mother, father } = named_couple(orders[orders.size - 1])
   var found = List<OrderProblem>()
   for id in [mother, father] {
     if id >= people.size { found.push(:unknown_person(id)) }
@@ -51,7 +57,12 @@ fn random_order(people: [Person], edit rng: Rng) -> Order {
   low = max(people.size - generation_size - 1, 0)
   mother = low + rng.below(generation_size + 2)
   father = low + rng.below(generation_size + 2)
-  Order { mother, father, group: rng.below(9) / 4, children: rng.below(4) }
+  Order {
+    mother: :named(mother),
+    father: :named(father),
+    group: rng.below(9) / 4,
+    children: rng.below(4),
+  }
 }
 
 // Tries some orders, expects the bad ones to be refused, and returns the rest.
@@ -84,12 +95,12 @@ fn expect_filled(people: [Person], born: Newborns, orders: [Order], cousin_limit
   for place, order in orders {
     for id in born.by_order[place] {
       expect id == next[order.group]
-      expect couple_of(people[id]) == Parents { mother: order.mother, father: order.father }
+      expect couple_of(people[id]) == named_couple(order)
       next[order.group] += 1
     }
   }
 
-  named = orders.flat_map(order => [order.mother, order.father])
+  named = orders.map(named_couple).flat_map(couple => [couple.mother, couple.father])
   ordered = born.by_order.flatten()
   random_couples = born.all.filter(id => not ordered.has(id)).map(id => couple_of(people[id]))
   for a in random_couples {
@@ -132,7 +143,7 @@ test "possible partners are just those with whom an order is accepted" (
       _ = trial.breed_with_orders(
         [1, 0],
         [],
-        [Order { mother, father, group: 0, children: 1 }],
+        [Order { mother: :named(mother), father: :named(father), group: 0, children: 1 }],
       ) catch BadOrder(_) {
         return false
       }

@@ -6,7 +6,7 @@ import ./src/pedigree { Parents }
 import ./src/setup { Setup }
 
 fn order(mother: Size, father: Size, group: Size, children: Size) -> Order {
-  Order { mother, father, group, children }
+  Order { mother: :named(mother), father: :named(father), group, children }
 }
 
 fn everyone_moves(from: Size, to: Size) -> MixingRate {

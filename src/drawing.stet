@@ -1,6 +1,136 @@
 // Draws the parents whom orders leave open.
 import random { Rng }
-import ./pairing { Single }
+import ./orders { BadOrder, Order, Parent, is_chosen, is_named, named_adults }
+import ./pairing { Single, may_pair }
+import ./pedigree { Parents, Person, Sex, has_separate_generations, lineage }
+
+// These are the couples of the first orders, and each was possible after the ones before it.
+pub spec fn are_chosen(
+  chosen: [Parents],
+  orders: [Order],
+  people: [Person],
+  first_adult: Int,
+  cousin_limit: Int,
+) -> Bool {
+  chosen.size <= orders.size and every place, couple in chosen {
+    may_come_next(couple, chosen[..place], orders, people, first_adult, cousin_limit)
+  }
+}
+
+// Once the first orders have the `earlier` couples, the next order may have this one.
+spec fn may_come_next(
+  couple: Parents,
+  earlier: [Parents],
+  orders: [Order],
+  people: [Person],
+  first_adult: Int,
+  cousin_limit: Int,
+) -> Bool {
+  earlier.size < orders.size
+    and may_pair(people, couple, cousin_limit)
+    and may_be(couple.mother, orders[earlier.size].mother, earlier, orders, people, first_adult)
+    and may_be(couple.father, orders[earlier.size].father, earlier, orders, people, first_adult)
+}
+
+// This is the person who is named, or else an adult of the group whom no order names and no earlier
+// one drew.
+spec fn may_be(
+  id: Size,
+  parent: Parent,
+  earlier: [Parents],
+  orders: [Order],
+  people: [Person],
+  first_adult: Int,
+) -> Bool {
+  match parent {
+    :named(named) => id == named
+    :drawn_from(group) => first_adult <= id < people.size
+      and people[id].group == group
+      and not is_named(orders, id)
+      and not is_chosen(earlier, id)
+  }
+}
+
+// The orders before the one that's refused can be given couples that leave none for it.
+pub spec fn has_nobody_to_draw(
+  refusal: BadOrder,
+  orders: [Order],
+  people: [Person],
+  first_adult: Int,
+  cousin_limit: Int,
+) -> Bool {
+  refusal.place < orders.size
+    and refusal.reason is :nobody_to_draw(group)
+    and (orders[refusal.place].mother == :drawn_from(group)
+      or orders[refusal.place].father == :drawn_from(group))
+    and any earlier: List<Parents> {
+      earlier.size == refusal.place
+        and are_chosen(earlier, orders, people, first_adult, cousin_limit)
+        and every couple: Parents {
+          not may_come_next(couple, earlier, orders, people, first_adult, cousin_limit)
+        }
+    }
+}
+
+// The adults who are still free to be drawn, by the group that they were born in and their sex.
+type Pools = Map<(Size, Sex), List<Single>>
+
+// Returns each order's couple. The orders have passed `check_orders`, and the adults are everyone
+// from `first_adult` on. An order that names both parents uses no random numbers.
+pub fn choose_parents(
+  orders: [Order],
+  people: [Person],
+  first_adult: Size,
+  cousin_limit: Size,
+  edit rng: Rng,
+) -> List<Parents> fails BadOrder {
+  proved require has_separate_generations(people)
+
+  var pools = pools_for(orders, people, first_adult, cousin_limit)
+  var chosen = List<Parents>()
+  for place, order in orders {
+    chosen.push(match (order.mother, order.father) {
+      (:named(mother), :named(father)) => Parents { mother, father }
+      (:named(mother), :drawn_from(group)) => {
+        ancestors = lineage(people, mother, cousin_limit)
+        father = draw_unrelated(edit pools[(group, :male)], ancestors, edit rng)
+          else fail BadOrder { place, reason: :nobody_to_draw(group) }
+        Parents { mother, father }
+      }
+      (:drawn_from(group), :named(father)) => {
+        ancestors = lineage(people, father, cousin_limit)
+        mother = draw_unrelated(edit pools[(group, :female)], ancestors, edit rng)
+          else fail BadOrder { place, reason: :nobody_to_draw(group) }
+        Parents { mother, father }
+      }
+      (:drawn_from(_), :drawn_from(_)) => panic("an order that leaves both parents open is refused")
+    })
+  }
+
+  chosen
+}
+
+// Returns just the pools that the orders draw from, without anyone whom an order names.
+fn pools_for(orders: [Order], people: [Person], first_adult: Size, cousin_limit: Size) -> Pools {
+  proved require has_separate_generations(people)
+
+  var pools = Pools()
+  for order in orders {
+    if order.mother is :drawn_from(group) { pools[(group, :female)] = [] }
+    if order.father is :drawn_from(group) { pools[(group, :male)] = [] }
+  }
+
+  if pools.is_empty() { return pools }
+
+  named = named_adults(orders)
+  for id in first_adult..people.size {
+    if named.has(id) { continue }
+    edit pool = pools.get((people[id].group, people[id].sex)) else continue
+    pool.push(Single { id, lineage: lineage(people, id, cousin_limit) })
+  }
+
+  pools
+}
 
 // Removes a random one of the pool who has none of these ancestors, and returns their id. Each is
 // as likely. Trying them in turn from a random start, as pairing does, would favor whoever comes

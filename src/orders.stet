@@ -1,31 +1,47 @@
 // Families that a laboratory asks for by name.
 import ./pairing { are_same_or_apart, may_pair }
 import ./pedigree {
-  Parents, Person, has_separate_generations, is_of_generation, is_shared_ancestor, shared_lineage,
+  Parents, Person, Sex, has_separate_generations, is_of_generation, is_shared_ancestor,
+  shared_lineage,
 }
 
-// This mother and father are to have this many children, who are born in `group`.
-pub data Order { mother: Size, father: Size, group: Size, children: Size }
+// An order's mother or father.
+pub type Parent =
+  // The person with this id.
+  | named(Size)
+  // Left open, for the library to draw from the adults who were born in this group.
+  | drawn_from(Size)
+
+// This mother and father are to have this many children, who are born in `group`. One of the two
+// may be left open.
+pub data Order { mother: Parent, father: Parent, group: Size, children: Size }
 
 // The first order that can't be filled, by its place in the list, which counts from 0.
 pub data BadOrder { place: Size, reason: OrderProblem }
 
 // An order is refused for the first of these that applies, and within each the mother comes first.
 pub type OrderProblem =
+  | both_open
   | unknown_person(id: Size)
   // This parent is of an earlier generation than the newest.
   | not_newest(id: Size)
   | wrong_sex(id: Size)
+  // A group to draw from is named ahead of the children's.
   | unknown_group(group: Size)
   | no_children
   // Of the ancestors whom the parents share within the limit, this one has the highest id.
   | too_close(ancestor: Size)
   // With the orders before it, it gives this group more children than the group is to have.
   | too_many(group: Size)
+  // Each of this group's adults of the right sex is named in an order, was drawn for an earlier one
+  // or is too closely related. It's only given if no order in the list has one of the reasons
+  // above.
+  | nobody_to_draw(group: Size)
 
 BadOrder is Shown {
   fn text(self) -> Text {
     why = match @reason {
+      :both_open => "it leaves both parents open"
       :unknown_person(id) => "there's no person {id}"
       :not_newest(id) => "person {id} isn't of the newest generation"
       :wrong_sex(id) => "person {id} is of the wrong sex"
@@ -33,6 +49,7 @@ BadOrder is Shown {
       :no_children => "it has no children"
       :too_close(ancestor) => "its parents are too closely related, through person {ancestor}"
       :too_many(group) => "it takes group {group} past its number of children"
+      :nobody_to_draw(group) => "nobody can be drawn from group {group}"
     }
 
     "order {@place} can't be filled: {why}"
@@ -45,8 +62,8 @@ pub spec fn ordered_in(orders: [Order], group: Int) -> Int {
 }
 
 // Some order names this person as a parent.
-pub spec fn is_named(orders: [Order], id: Int) -> Bool {
-  any order in orders { order.mother == id or order.father == id }
+pub spec fn is_named(orders: [Order], id: Size) -> Bool {
+  any order in orders { order.mother == :named(id) or order.father == :named(id) }
 }
 
 // This person is in one of the couples.
@@ -114,11 +131,22 @@ pub spec fn may_order(people: [Person], newest: Int, couple: Parents, cousin_lim
     and may_pair(people, couple, cousin_limit)
 }
 
-pub spec fn couple_of(order: Order) -> Parents {
-  Parents { mother: order.mother, father: order.father }
+// This parent is an adult of this sex, or is to be drawn from a group that exists.
+pub spec fn is_valid_parent(
+  parent: Parent,
+  sex: Sex,
+  people: [Person],
+  newest: Int,
+  group_count: Int,
+) -> Bool {
+  match parent {
+    :named(id) => is_of_generation(people, id, newest) and people[id].sex == sex
+    :drawn_from(group) => group < group_count
+  }
 }
 
-// Each order is for a possible couple and some children, and each group's number has room for them.
+// Each order names an adult or a possible couple, and is for some children. Each group's number has
+// room for them.
 pub spec fn are_valid_orders(
   orders: [Order],
   people: [Person],
@@ -127,7 +155,12 @@ pub spec fn are_valid_orders(
   cousin_limit: Int,
 ) -> Bool {
   every order in orders {
-    may_order(people, newest, couple_of(order), cousin_limit)
+    is_valid_parent(order.mother, :female, people, newest, children.size)
+      and is_valid_parent(order.father, :male, people, newest, children.size)
+      and (order.mother is :named(_) or order.father is :named(_))
+      and (if order.mother is :named(mother) and order.father is :named(father) {
+        may_order(people, newest, Parents { mother, father }, cousin_limit)
+      })
       and order.group < children.size
       and order.children > 0
   } and every group, count in children { ordered_in(orders, group) <= count }
@@ -146,19 +179,25 @@ pub spec fn is_first_bad_order(
   earlier = orders[..refusal.place]
   Order { mother, father, group, children: count } = orders[refusal.place]
   are_valid_orders(earlier, people, newest, children, cousin_limit) and match refusal.reason {
-    :unknown_person(id) => (id == mother or id == father) and id >= people.size
-    :not_newest(id) => (id == mother or id == father) and not is_of_generation(people, id, newest)
-    :wrong_sex(id) => id < people.size
-      and id == if people[id].sex == :male { mother } else { father }
-    :unknown_group(named) => named == group and group >= children.size
+    :both_open => mother is :drawn_from(_) and father is :drawn_from(_)
+    :unknown_person(id) => (mother == :named(id) or father == :named(id)) and id >= people.size
+    :not_newest(id) =>
+      (mother == :named(id) or father == :named(id)) and not is_of_generation(people, id, newest)
+    :wrong_sex(id) =>
+      id < people.size and (if people[id].sex == :male { mother } else { father }) == :named(id)
+    :unknown_group(named) => named >= children.size
+      and (named == group or mother == :drawn_from(named) or father == :drawn_from(named))
     :no_children => count == 0
-    :too_close(ancestor) => is_shared_ancestor(people, mother, father, ancestor, cousin_limit)
+    :too_close(ancestor) => mother is :named(her)
+      and father is :named(him)
+      and is_shared_ancestor(people, her, him, ancestor, cousin_limit)
       and every other: Size {
-        if is_shared_ancestor(people, mother, father, other, cousin_limit) { other <= ancestor }
+        if is_shared_ancestor(people, her, him, other, cousin_limit) { other <= ancestor }
       }
     :too_many(named) => named == group
       and group < children.size
       and ordered_in(earlier, group) + count > children[group]
+    :nobody_to_draw(_) => false
   }
 }
 
@@ -204,15 +243,20 @@ fn problem_with(
   proved require has_separate_generations(people)
 
   Order { mother, father, group, children } = order
-  if mother >= people.size { return :unknown_person(mother) }
-  if father >= people.size { return :unknown_person(father) }
-  if people[mother].generation != newest { return :not_newest(mother) }
-  if people[father].generation != newest { return :not_newest(father) }
-  if people[mother].sex != :female { return :wrong_sex(mother) }
-  if people[father].sex != :male { return :wrong_sex(father) }
+  if mother is :drawn_from(_) and father is :drawn_from(_) { return :both_open }
+  if mother is :named(id) and id >= people.size { return :unknown_person(id) }
+  if father is :named(id) and id >= people.size { return :unknown_person(id) }
+  if mother is :named(id) and people[id].generation != newest { return :not_newest(id) }
+  if father is :named(id) and people[id].generation != newest { return :not_newest(id) }
+  if mother is :named(id) and people[id].sex != :female { return :wrong_sex(id) }
+  if father is :named(id) and people[id].sex != :male { return :wrong_sex(id) }
+  if mother is :drawn_from(home) and home >= unordered.size { return :unknown_group(home) }
+  if father is :drawn_from(home) and home >= unordered.size { return :unknown_group(home) }
   if group >= unordered.size { return :unknown_group(group) }
   if children == 0 { return :no_children }
-  if shared_lineage(people, mother, father, cousin_limit).keys().max() is some(ancestor) {
+  if mother is :named(her)
+      and father is :named(him)
+      and shared_lineage(people, her, him, cousin_limit).keys().max() is some(ancestor) {
     return :too_close(ancestor)
   }
 
@@ -220,9 +264,16 @@ fn problem_with(
   none
 }
 
-// Returns each order's couple.
-pub fn choose_parents(orders: [Order]) -> List<Parents> {
-  orders.map(order => Parents { mother: order.mother, father: order.father })
+pub fn named_adults(orders: [Order]) -> Set<Size> {
+  claim every id: Size { result.has(id) == is_named(orders, id) }
+
+  var named = Set<Size>()
+  for order in orders {
+    if order.mother is :named(id) { named.add(id) }
+    if order.father is :named(id) { named.add(id) }
+  }
+
+  named
 }
 
 pub fn chosen_adults(chosen: [Parents]) -> Set<Size> {

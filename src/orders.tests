@@ -18,7 +18,7 @@ const family: List<Person> = [
 ]
 
 // Checks one order for two groups, which are to have 3 children and none.
-fn problem(mother: Size, father: Size, group: Size, children: Size) -> OrderProblem? {
+fn problem(mother: Parent, father: Parent, group: Size, children: Size) -> OrderProblem? {
   check_orders([Order { mother, father, group, children }], family, 1, [3, 0], 1) catch e {
     return e.reason
   }
@@ -28,24 +28,45 @@ fn problem(mother: Size, father: Size, group: Size, children: Size) -> OrderProb
 
 // Each row mends what the one before it was refused for, and is wrong in every later way it can be.
 test problem {
-  9, 8, 2, 0 => :unknown_person(9)
-  1, 8, 2, 0 => :unknown_person(8)
-  1, 0, 2, 0 => :not_newest(1)
-  5, 0, 2, 0 => :not_newest(0)
-  5, 4, 2, 0 => :wrong_sex(5)
-  4, 4, 2, 0 => :wrong_sex(4)
-  4, 5, 2, 0 => :unknown_group(2)
-  4, 5, 1, 0 => :no_children
-  4, 5, 1, 4 => :too_close(2)
-  4, 6, 1, 4 => :too_close(1)
-  4, 7, 1, 4 => :too_many(1)
-  4, 7, 0, 4 => :too_many(0)
-  4, 7, 0, 3 => none
+  :named(9), :named(8), 2, 0 => :unknown_person(9)
+  :named(1), :named(8), 2, 0 => :unknown_person(8)
+  :named(1), :named(0), 2, 0 => :not_newest(1)
+  :named(5), :named(0), 2, 0 => :not_newest(0)
+  :named(5), :named(4), 2, 0 => :wrong_sex(5)
+  :named(4), :named(4), 2, 0 => :wrong_sex(4)
+  :named(4), :named(5), 2, 0 => :unknown_group(2)
+  :named(4), :named(5), 1, 0 => :no_children
+  :named(4), :named(5), 1, 4 => :too_close(2)
+  :named(4), :named(6), 1, 4 => :too_close(1)
+  :named(4), :named(7), 1, 4 => :too_many(1)
+  :named(4), :named(7), 0, 4 => :too_many(0)
+  :named(4), :named(7), 0, 3 => none
+}
+
+// The same, with a parent left open.
+test problem {
+  :drawn_from(2), :drawn_from(2), 3, 0 => :both_open
+  :named(9), :drawn_from(2), 3, 0      => :unknown_person(9)
+  :named(1), :drawn_from(2), 3, 0      => :not_newest(1)
+  :named(5), :drawn_from(2), 3, 0      => :wrong_sex(5)
+  :named(4), :drawn_from(2), 3, 0      => :unknown_group(2)
+  :named(4), :drawn_from(0), 3, 0      => :unknown_group(3)
+  :named(4), :drawn_from(0), 1, 0      => :no_children
+  :named(4), :drawn_from(0), 1, 4      => :too_many(1)
+  :named(4), :drawn_from(0), 0, 3      => none
+  :drawn_from(2), :named(8), 3, 0      => :unknown_person(8)
+  :drawn_from(2), :named(0), 3, 0      => :not_newest(0)
+  :drawn_from(2), :named(4), 3, 0      => :wrong_sex(4)
+  :drawn_from(2), :named(5), 3, 0      => :unknown_group(2)
+  :drawn_from(1), :named(5), 3, 0      => :unknown_group(3)
+  :drawn_from(1), :named(5), 1, 0      => :no_children
+  :drawn_from(1), :named(5), 1, 4      => :too_many(1)
+  :drawn_from(1), :named(5), 0, 3      => none
 }
 
 test "a limit of 0 lets siblings be ordered a child" {
   expect check_orders(
-    [Order { mother: 4, father: 5, group: 0, children: 1 }],
+    [Order { mother: :named(4), father: :named(5), group: 0, children: 1 }],
     family,
     1,
     [1],
@@ -55,7 +76,13 @@ test "a limit of 0 lets siblings be ordered a child" {
 
 // Checks orders for one couple, which are written as (group, children).
 fn check_sizes(sizes: [(Size, Size)], numbers: [Size]) {
-  orders = sizes.map(((group, children)) => Order { mother: 4, father: 7, group, children })
+  orders = sizes.map(((group, children)) => Order {
+    mother: :named(4),
+    father: :named(7),
+    group,
+    children,
+  })
+
   check_orders(orders, family, 1, numbers, 1)
 }
 
@@ -78,6 +105,8 @@ test "the largest orders don't overflow" {
 fn message(reason: OrderProblem) -> Text { "{BadOrder { place: 3, reason }}" }
 
 test message {
+  :both_open         => "order 3 can't be filled: it leaves both parents open"
+  :nobody_to_draw(1) => "order 3 can't be filled: nobody can be drawn from group 1"
   :unknown_person(9) => "order 3 can't be filled: there's no person 9"
   :not_newest(1)     => "order 3 can't be filled: person 1 isn't of the newest generation"
   :wrong_sex(5)      => "order 3 can't be filled: person 5 is of the wrong sex"

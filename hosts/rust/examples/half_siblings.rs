@@ -1,4 +1,4 @@
-use stet_ancestors::{Order, Population, Setup};
+use stet_ancestors::{Order, Parent, Population, Setup};
 
 fn main() -> Result<(), Box<dyn std::error::Error>> {
     let setup = Setup::with_defaults(vec![40, 40], vec![250_000_000, 120_000_000], 2, 3);
@@ -9,7 +9,12 @@ fn main() -> Result<(), Box<dyn std::error::Error>> {
     let father = adults[1];
     let women = population.possible_partners(father)?;
     let mothers = [women[0], women[women.len() - 1]];
-    let orders = mothers.map(|mother| Order { mother, father, group: 0, children: 1 });
+    let orders = mothers.map(|mother| Order {
+        mother: Parent::Named(mother),
+        father: Parent::Named(father),
+        group: 0,
+        children: 1,
+    });
     let born = population.breed_with_orders(&[40, 40], &[], &orders)?;
 
     // Had their mothers been related, more ancestors would be listed.

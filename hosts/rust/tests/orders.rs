@@ -4,13 +4,17 @@ use std::time::{Duration, Instant};
 use stet_ancestors::stet::{Error, ErrorKind, Limits};
 use stet_ancestors::PopulationBreedWithOrdersFailure as Refusal;
 use stet_ancestors::{
-    BadOrder, CannotBreed, MixingRate, NotNewest, Order, OrderProblem, Population,
+    BadOrder, CannotBreed, MixingRate, NotNewest, Order, OrderProblem, Parent, Population,
     PopulationBreedFailure, PopulationPossiblePartnersFailure, Setup,
 };
 
+fn order(mother: usize, father: Parent, children: usize) -> Order {
+    Order { mother: Parent::Named(mother), father, group: 0, children }
+}
+
 /// Each of the first women has this many children with man 1.
 fn children_of_one_man(women: usize, children: usize) -> Vec<Order> {
-    Vec::from_iter((0..women).map(|i| Order { mother: 2 * i, father: 1, group: 0, children }))
+    Vec::from_iter((0..women).map(|i| order(2 * i, Parent::Named(1), children)))
 }
 
 #[test]
@@ -95,7 +99,7 @@ fn a_memory_limit_leaves_none_of_an_ordered_generation_or_all_of_it() -> Result<
     // Many small orders make the largest answer, but reach the limit before it can be lost.
     let cases = [2, 200, 20_000].map(|founders| [(founders, 1), (founders, CHILDREN)]);
     for (founders, children) in cases.concat() {
-        let orders = vec![Order { mother: 0, father: 1, group: 0, children }; CHILDREN / children];
+        let orders = vec![order(0, Parent::Named(1), children); CHILDREN / children];
         let setup = Setup::with_defaults(vec![founders], vec![1], 1, 7);
         let mut direct = Population::new(&setup)?;
         let before = direct.people()?;
