@@ -1,7 +1,7 @@
 // Tests orders that leave a parent open, through the calls that a laboratory makes.
 import ./ancestors { Population }
-import ./src/mixing { MixingRate }
-import ./src/orders { BadOrder, Order, Parent }
+import ./src/mixing { BadMixing, MixingRate }
+import ./src/orders { BadOrder, Order, OrderProblem, Parent }
 import ./src/pedigree { Parents }
 import ./src/setup { Setup }
 
@@ -65,4 +65,127 @@ test "an order with nobody to draw is refused after the checks, and changes noth
   expect refused.breed_with_orders([2, 0], [], father_from_abroad)
     == direct.breed_with_orders([2, 0], [], father_from_abroad)
   expect refused == direct
+}
+
+test "a bad open order is refused for its first reason" (seed: u64) {
+  refusals: List<(Order, OrderProblem)> = [
+    (order(:drawn_from(0), :drawn_from(2), 0, 0), :both_open),
+    (order(:drawn_from(2), :named(0), 0, 1), :wrong_sex(0)),
+    (order(:named(0), :drawn_from(2), 3, 1), :unknown_group(2)),
+    (order(:named(0), :drawn_from(1), 0, 0), :no_children),
+    (order(:named(0), :drawn_from(1), 0, 2), :too_many(0)),
+  ]
+
+  var population = founders(seed)
+  for (bad, reason) in refusals {
+    expect population.breed_with_orders([1, 0], [], [bad]) fails BadOrder { place: 0, reason }
+  }
+}
+
+test "rates are refused before an order with nobody to draw, and a missing couple after it" {
+  var population = founders(1)
+  orders = List.filled(3, order(:named(4), :drawn_from(0), 1, 1))
+  unknown = [MixingRate { from: 0, to: 2, per_million: 1 }]
+  expect population.breed_with_orders([1, 3], unknown, orders) fails BadMixing
+  expect population.breed_with_orders([1, 3], [], orders) fails BadOrder {
+    place: 2,
+    reason: :nobody_to_draw(0),
+  }
+
+  // Both of group 0's men are drawn.
+  expect population.breed_with_orders([1, 3], [], orders[..2]) fails :no_couple(0)
+}
+
+test "random couples have the children who weren't ordered" (seed: u64) {
+  var population = founders(seed)
+  _ = population.breed_with_orders([1, 3], [], [order(:named(0), :drawn_from(0), 0, 1)])
+  expect parents_of(population, 8) is (0, 1 | 3)
+  for id in 9..=11 { expect parents_of(population, id) is (4 | 6, 5 | 7) }
+}
+
+test "a drawn parent neither moves nor pairs at random" (seed: u64) {
+  var population = founders(seed)
+  to = each(0, 1)
+  children: List<Size> = if to == 0 { [9, 0] } else { [1, 8] }
+  moves = [
+    MixingRate { from: 0, to, per_million: 1_000_000 },
+    MixingRate { from: 1, to: 1 - to, per_million: 1_000_000 },
+  ]
+
+  _ = population.breed_with_orders(children, moves, [order(:named(0), :drawn_from(0), 0, 1)])
+  other_man = if parents_of(population, 8) == (0, 1) { 3 } else { 1 }
+  for id in 9..=16 { expect parents_of(population, id) == (2, other_man) }
+}
+
+// The women are 8, 10 and 12. 9 is the brother of 8, and 11 is a half brother of both and the
+// brother of 10. 12 and 13 are siblings from another family. All were born in group 0.
+fn with_relatives(seed: u64) -> Population {
+  var population = founders(seed)
+  couples = [(0, 1), (2, 1), (4, 5)]
+  orders = couples.map(((mother, father)) => order(:named(mother), :named(father), 0, 2))
+  _ = population.breed_with_orders([6, 0], [], orders)
+  population
+}
+
+test "a relative within the limit is never drawn, and is left for a later order" (seed: u64) {
+  var population = with_relatives(seed)
+  (of_8, of_12) = (order(:named(8), :drawn_from(0), 0, 1), order(:named(12), :drawn_from(0), 0, 1))
+  expect population.breed_with_orders([2, 0], [], [of_8, of_8]) fails BadOrder {
+    place: 1,
+    reason: :nobody_to_draw(0),
+  }
+
+  _ = population.breed_with_orders([3, 0], [], [of_8, of_12, of_12])
+  expect parents_of(population, 14) == (8, 13)
+  expect [parents_of(population, 15), parents_of(population, 16)].sorted() == [(12, 9), (12, 11)]
+}
+
+test "only the newest generation is drawn from, by the group of their birth" (seed: u64) {
+  // Group 1 has founders, and two children of theirs who were born in group 0.
+  var population = with_relatives(seed)
+  open = order(:drawn_from(1), :named(9), 0, 1)
+  expect population.breed_with_orders([1, 0], [], [open]) fails BadOrder {
+    place: 0,
+    reason: :nobody_to_draw(1),
+  }
+}
+
+test "each of two men is drawn under about half of the seeds" {
+  var drawn = Map<Size, Int>()
+  for seed in 0..1000 {
+    var population = founders(u64(seed))
+    _ = population.breed_with_orders([2, 0], [], father_from_abroad)
+    drawn.increment(parents_of(population, 8).1)
+  }
+
+  expect 430 <= drawn[5] <= 570 and 430 <= drawn[7] <= 570
+}
+
+test "every way to fill several open orders is as likely" {
+  // Two of four women are drawn, in one of 12 ways.
+  orders = List.filled(2, order(:drawn_from(0), :named(1), 0, 1))
+  var ways = Map<(Size, Size), Int>()
+  for seed in 0..2400 {
+    var population = Population.new(Setup {
+      founders: [8],
+      chromosome_lengths: [1],
+      cousin_limit: 1,
+      seed: u64(seed),
+    })
+
+    _ = population.breed_with_orders([2], [], orders)
+    ways.increment((parents_of(population, 8).0, parents_of(population, 9).0))
+  }
+
+  // That's four standard deviations on each side.
+  expect ways.size == 12 and ways.all((_, count) => 146 <= count <= 254)
+}
+
+// If each order looked at each man, this would take minutes.
+test "a large generation of open orders is bred without delay" {
+  var population =
+    Population.new(Setup { founders: [100_000], chromosome_lengths: [1], cousin_limit: 1, seed: 1 })
+  orders = List.filled_by(50_000, woman => order(:named(2 * woman), :drawn_from(0), 0, 1))
+  _ = population.breed_with_orders([50_000], [], orders)
+  expect Set.of(population.people()[100_000..].map(child => child.parents?.father)).size == 50_000
 }
