@@ -3,8 +3,8 @@ import random { Rng }
 import ./ancestors { Newborns, Population }
 import ./src/kinship { SharedAncestor }
 import ./src/mixing { MixingRate }
-import ./src/orders { BadOrder, Order, OrderProblem }
-import ./src/pedigree { Parents, Person }
+import ./src/orders { BadOrder, Order, OrderProblem, Parent }
+import ./src/pedigree { Parents, Person, Sex }
 import ./src/plain { all_lines, share_ancestor }
 import ./src/setup { Setup }
 
@@ -19,31 +19,40 @@ fn in_both_trees(people: [Person], a: Size, b: Size, depth: Int) -> List<Size> {
   List.filled_by(people.size, id => Size(id)).filter(id => of_a.has(id) and of_b.has(id))
 }
 
-fn named_couple(order: Order) -> Parents {
-  (:named(mother), :named(father)) = (order.mother, order.father) else panic("no order is open")
-  Parents { mother, father }
+fn named_in(order: Order) -> List<Size> {
+  [order.mother, order.father].filter_map(parent => if parent is :named(id) { id } else { none })
+}
+
+fn groups_to_draw_from(order: Order) -> List<Size> {
+  parents = [order.mother, order.father]
+  parents.filter_map(parent => if parent is :drawn_from(group) { group } else { none })
 }
 
 // Returns every reason to refuse the last of these orders, in the order in which they count.
 fn plain_problems(people: [Person], orders: [Order], cousin_limit: Few) -> List<OrderProblem> {
-  Order { group, children, .. } = orders[orders.size - 1]
-  Parents { mother, father } = named_couple(orders[orders.size - 1])
+  last = orders[orders.size - 1]
+  Order { mother, father, group, children } = last
+  named = named_in(last)
   var found = List<OrderProblem>()
-  for id in [mother, father] {
+  if named.is_empty() { found.push(:both_open) }
+  for id in named {
     if id >= people.size { found.push(:unknown_person(id)) }
   }
 
   if not found.is_empty() { return found }
 
-  for id in [mother, father] {
+  for id in named {
     if id < people.size - generation_size { found.push(:not_newest(id)) }
   }
 
-  if people[mother].sex == :male { found.push(:wrong_sex(mother)) }
-  if people[father].sex == :female { found.push(:wrong_sex(father)) }
-  if group >= sizes.size { found.push(:unknown_group(group)) }
+  if mother is :named(id) and people[id].sex == :male { found.push(:wrong_sex(id)) }
+  if father is :named(id) and people[id].sex == :female { found.push(:wrong_sex(id)) }
+  for given in groups_to_draw_from(last) + [group] {
+    if given >= sizes.size { found.push(:unknown_group(given)) }
+  }
+
   if children == 0 { found.push(:no_children) }
-  if in_both_trees(people, mother, father, cousin_limit).last() is some(id) {
+  if named is [a, b] and in_both_trees(people, a, b, cousin_limit).last() is some(id) {
     found.push(:too_close(id))
   }
 
@@ -52,14 +61,59 @@ fn plain_problems(people: [Person], orders: [Order], cousin_limit: Few) -> List<
   found
 }
 
-// Most are for two adults, though not always of the right sexes.
+// Returns every couple that the next order could have, after the first ones had these.
+fn plain_couples(
+  people: [Person],
+  orders: [Order],
+  earlier: [Parents],
+  cousin_limit: Few,
+) -> List<Parents> {
+  taken = orders.flat_map(named_in) + earlier.flat_map(couple => [couple.mother, couple.father])
+  order = orders[earlier.size]
+  var couples = List<Parents>()
+  for mother in candidates(people, order.mother, :female, taken) {
+    for father in candidates(people, order.father, :male, taken) {
+      if not share_ancestor(people, mother, father, cousin_limit) {
+        couples.push(Parents { mother, father })
+      }
+    }
+  }
+
+  couples
+}
+
+fn candidates(people: [Person], parent: Parent, sex: Sex, taken: [Size]) -> List<Size> {
+  adults = List.filled_by(generation_size, index => Size(people.size - 1 - index))
+  match parent {
+    :named(id) => [id]
+    :drawn_from(group) =>
+      adults.filter(id => people[id].group == group and people[id].sex == sex and not taken.has(id))
+  }
+}
+
+// Tries every way to go on from the `earlier` couples, for one that leaves none at this place.
+fn may_run_out(
+  people: [Person],
+  orders: [Order],
+  earlier: [Parents],
+  place: Size,
+  cousin_limit: Few,
+) -> Bool {
+  couples = plain_couples(people, orders, earlier, cousin_limit)
+  if earlier.size == place { return couples.is_empty() }
+  couples.any(couple => may_run_out(people, orders, earlier + [couple], place, cousin_limit))
+}
+
+// Most are named adults, though not always of the right sex.
+fn random_parent(people: [Person], edit rng: Rng) -> Parent {
+  if rng.below(8) == 0 { return :drawn_from(rng.below(9) / 4) }
+  :named(max(people.size - generation_size - 1, 0) + rng.below(generation_size + 2))
+}
+
 fn random_order(people: [Person], edit rng: Rng) -> Order {
-  low = max(people.size - generation_size - 1, 0)
-  mother = low + rng.below(generation_size + 2)
-  father = low + rng.below(generation_size + 2)
   Order {
-    mother: :named(mother),
-    father: :named(father),
+    mother: random_parent(people, edit rng),
+    father: random_parent(people, edit rng),
     group: rng.below(9) / 4,
     children: rng.below(4),
   }
@@ -91,22 +145,42 @@ fn expect_filled(people: [Person], born: Newborns, orders: [Order], cousin_limit
   expect people[first..].map(child => child.group) == [0, 0, 0, 0, 0, 0, 0, 1, 1, 1, 1, 1, 1]
   expect born.by_order.map(ids => ids.size) == orders.map(order => order.children)
 
-  var next = [first, first + sizes[0]]
+  var next = [first, first + sizes[0]], chosen = List<Parents>()
   for place, order in orders {
+    couple = couple_of(people[next[order.group]])
+    expect plain_couples(people[..first], orders, chosen, cousin_limit).has(couple)
+    chosen.push(couple)
     for id in born.by_order[place] {
       expect id == next[order.group]
-      expect couple_of(people[id]) == named_couple(order)
+      expect couple_of(people[id]) == couple
       next[order.group] += 1
     }
   }
 
-  named = orders.map(named_couple).flat_map(couple => [couple.mother, couple.father])
+  taken = chosen.flat_map(couple => [couple.mother, couple.father])
   ordered = born.by_order.flatten()
   random_couples = born.all.filter(id => not ordered.has(id)).map(id => couple_of(people[id]))
   for a in random_couples {
-    expect not named.has(a.mother) and not named.has(a.father)
+    expect not taken.has(a.mother) and not taken.has(a.father)
     expect not share_ancestor(people, a.mother, a.father, cousin_limit)
     expect random_couples.all(b => (a.mother == b.mother) == (a.father == b.father))
+  }
+}
+
+// Breeds a generation, and drops each order for which nobody can be drawn.
+fn breed_drawable(
+  edit population: Population,
+  edit orders: List<Order>,
+  cousin_limit: Few,
+) -> Newborns {
+  loop {
+    return population.breed_with_orders(sizes, rates, orders) catch BadOrder(refusal) {
+      expect refusal.reason is :nobody_to_draw(group)
+        and groups_to_draw_from(orders[refusal.place]) == [group]
+      expect may_run_out(population.people(), orders, [], refusal.place, cousin_limit)
+      _ = orders.remove(refusal.place)
+      continue
+    }
   }
 }
 
@@ -116,8 +190,8 @@ fn ordered_history(seed: u64, cousin_limit: Few) -> Population {
   var population =
     Population.new(Setup { founders: sizes, chromosome_lengths: [1], cousin_limit, seed })
   for _ in 0..4 {
-    orders = good_orders(edit population, cousin_limit, edit rng)
-    born = population.breed_with_orders(sizes, rates, orders) catch :no_couple(group) {
+    var orders = good_orders(edit population, cousin_limit, edit rng)
+    born = breed_drawable(edit population, edit orders, cousin_limit) catch :no_couple(group) {
       expect orders.filter(order => order.group == group).sum(order => order.children)
         < sizes[group]
       continue
