@@ -79,6 +79,39 @@ fn main() -> Result<(), Box<dyn std::error::Error>> {
 
 An order names a woman and a man of the newest generation, from any groups and whatever the rates. The limit on relatives applies to them too. An adult may be in several orders, and one who is in any neither moves nor pairs at random. A group's number includes its ordered children, who get its first ids in the list's order, and the rest go to its random couples. The first order that can't be filled is refused as a `BadOrder`, with its place in the list and a reason, and nothing changes.
 
+### Leaving a parent open
+An order may name just one parent, and give a group to draw the other from. This is hosts/rust/examples/open_order.rs:
+
+```rust
+use stet_ancestors::{Order, Parent, Population, Setup};
+
+fn main() -> Result<(), Box<dyn std::error::Error>> {
+    let setup = Setup::with_defaults(vec![40, 40], vec![250_000_000, 120_000_000], 2, 3);
+    let mut population = Population::new(&setup)?;
+
+    // Woman 0 has a child with each of two men from abroad.
+    let (mother, father) = (Parent::Named(0), Parent::DrawnFrom(1));
+    let order = Order { mother, father, group: 0, children: 1 };
+    let born = population.breed_with_orders(&[40, 40], &[], &[order.clone(), order])?;
+
+    let people = population.people()?;
+    for id in born.by_order.concat() {
+        let father = people[id].parents.ok_or("a child has parents")?.father;
+        let share = population.ancestry(id)?[1].fraction;
+        println!("{id} is a child of {father}, with {share} from group 1");
+    }
+    Ok(())
+}
+```
+```text
+80 is a child of 65, with 0.5 from group 1
+81 is a child of 79, with 0.5 from group 1
+```
+
+The library draws an adult of the newest generation and the right sex who was born in that group, whatever the rates, and all of the order's children have that parent. It never draws someone whom any order in the list names, whom an earlier order drew, or who is closer to the named parent than the limit. Each of the rest is as likely. Like a named parent, a drawn one neither moves nor pairs at random.
+
+An order that leaves both parents open is refused as `BothOpen`. Once the whole list has passed its checks, the first order for which nobody can be drawn is refused as `NobodyToDraw`. Draws go in the list's order and don't look ahead, so put an order with few possible partners first.
+
 ## The calls
 | Call | What it does |
 |-|-|

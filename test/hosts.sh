@@ -16,3 +16,8 @@ test "$printed" = "0.492 from group 0
 printed=$(cargo run --offline --quiet --manifest-path hosts/rust/Cargo.toml --example half_siblings)
 echo "$printed"
 test "$printed" = "160 and 161 share 81, at 1 and 1 generations"
+
+printed=$(cargo run --offline --quiet --manifest-path hosts/rust/Cargo.toml --example open_order)
+echo "$printed"
+test "$printed" = "80 is a child of 65, with 0.5 from group 1
+81 is a child of 79, with 0.5 from group 1"

@@ -42,6 +42,11 @@ fn refusals_arrive_as_their_own_types() -> Result<()> {
     let bad = BadOrder { place: 1, reason: OrderProblem::TooMany { group: 0 } };
     assert!(matches!(error, Error::Failed(why) if why == Refusal::BadOrder(bad)));
 
+    let open = vec![order(0, Parent::DrawnFrom(0), 1); 3];
+    let error = population.breed_with_orders(&[3], &[], &open).unwrap_err();
+    let bad = BadOrder { place: 2, reason: OrderProblem::NobodyToDraw { group: 0 } };
+    assert!(matches!(error, Error::Failed(why) if why == Refusal::BadOrder(bad)));
+
     assert_eq!(population.breed_with_orders(&[2], &[], &orders)?.by_order, [[4], [5]]);
     let too_old = PopulationPossiblePartnersFailure::NotNewest(NotNewest { id: 3 });
     assert!(matches!(population.possible_partners(3), Err(Error::Failed(why)) if why == too_old));
@@ -73,6 +78,29 @@ fn ten_thousand_children_of_one_man_take_no_longer_than_any_others() -> Result<(
 }
 
 #[test]
+fn five_thousand_open_orders_take_no_longer_than_none() -> Result<()> {
+    let setup = Setup::with_defaults(vec![10_000], human_lengths(), 1, 1);
+    let (mut plain, mut ordered) = (Population::new(&setup)?, Population::new(&setup)?);
+    let orders = Vec::from_iter((0..5000).map(|i| order(2 * i, Parent::DrawnFrom(0), 2)));
+
+    let start = Instant::now();
+    plain.breed(&[10_000], &[])?;
+    let plain_time = start.elapsed();
+
+    // The two take about as long. The margin is for a machine that's busy with other tests.
+    let start = Instant::now();
+    ordered.breed_with_orders(&[10_000], &[], &orders)?;
+    assert!(start.elapsed() < 3 * plain_time + Duration::from_millis(500));
+
+    let mut children = vec![0; 10_000];
+    for child in &ordered.people()?[10_000..] {
+        children[child.parents.unwrap().father] += 1;
+    }
+    assert_eq!(children, [0, 2].repeat(5000));
+    Ok(())
+}
+
+#[test]
 fn half_siblings_share_a_quarter_of_their_genome_on_average() -> Result<()> {
     let setup = Setup::with_defaults(vec![4000], human_lengths(), 1, 1);
     let mut population = Population::new(&setup)?;
@@ -98,8 +126,10 @@ fn a_memory_limit_leaves_none_of_an_ordered_generation_or_all_of_it() -> Result<
 
     // Many small orders make the largest answer, but reach the limit before it can be lost.
     let cases = [2, 200, 20_000].map(|founders| [(founders, 1), (founders, CHILDREN)]);
-    for (founders, children) in cases.concat() {
-        let orders = vec![order(0, Parent::Named(1), children); CHILDREN / children];
+    let named = cases.concat().into_iter().map(|case| (case, Parent::Named(1)));
+    let open = [(2, CHILDREN), (4000, 1)].map(|case| (case, Parent::DrawnFrom(0)));
+    for ((founders, children), father) in named.chain(open) {
+        let orders = vec![order(0, father, children); CHILDREN / children];
         let setup = Setup::with_defaults(vec![founders], vec![1], 1, 7);
         let mut direct = Population::new(&setup)?;
         let before = direct.people()?;
