@@ -1,7 +1,7 @@
 // Draws the parents whom orders leave open.
 import random { Rng }
-import ./orders { BadOrder, Order, Parent, is_chosen, is_named, named_adults }
-import ./pairing { Single, may_pair }
+import ./orders { BadOrder, Order, Parent, is_chosen, is_named, named_adults, share_only_named }
+import ./pairing { Single, is_single, may_pair }
 import ./pedigree { Parents, Person, Sex, has_separate_generations, lineage }
 
 // These are the couples of the first orders, and each was possible after the ones before it.
@@ -75,6 +75,47 @@ pub spec fn has_nobody_to_draw(
 // The adults who are still free to be drawn, by the group that they were born in and their sex.
 type Pools = Map<(Size, Sex), List<Single>>
 
+spec fn has_pools_for(pools: Pools, orders: [Order]) -> Bool {
+  every order in orders {
+    (if order.mother is :drawn_from(group) { pools.has((group, :female)) })
+      and (if order.father is :drawn_from(group) { pools.has((group, :male)) })
+  }
+}
+
+// Each pool has everyone of its group and sex who is still free, once, and nobody else.
+spec fn are_free(
+  pools: Pools,
+  earlier: [Parents],
+  orders: [Order],
+  people: [Person],
+  first_adult: Int,
+  cousin_limit: Int,
+) -> Bool {
+  every (group, sex), pool in pools {
+    pool.all_distinct(single => single.id)
+      and every single in pool {
+        is_single(people, single, sex, cousin_limit)
+          and may_be(single.id, :drawn_from(group), earlier, orders, people, first_adult)
+      }
+      and every id: Size {
+        if may_be(id, :drawn_from(group), earlier, orders, people, first_adult)
+            and people[id].sex == sex {
+          pool.any(single => single.id == id)
+        }
+      }
+  }
+}
+
+// The order names a woman, a man or a couple who may pair.
+pub spec fn is_checked(order: Order, people: [Person], cousin_limit: Int) -> Bool {
+  match (order.mother, order.father) {
+    (:named(mother), :named(father)) => may_pair(people, Parents { mother, father }, cousin_limit)
+    (:named(mother), :drawn_from(_)) => mother < people.size and people[mother].sex == :female
+    (:drawn_from(_), :named(father)) => father < people.size and people[father].sex == :male
+    (:drawn_from(_), :drawn_from(_)) => false
+  }
+}
+
 // Returns each order's couple. The orders have passed `check_orders`, and the adults are everyone
 // from `first_adult` on. An order that names both parents uses no random numbers.
 pub fn choose_parents(
@@ -85,10 +126,34 @@ pub fn choose_parents(
   edit rng: Rng,
 ) -> List<Parents> fails BadOrder {
   proved require has_separate_generations(people)
+  proved require every order in orders { is_checked(order, people, cousin_limit) }
+  claim never panics
+  claim if succeeds {
+    result.size == orders.size and are_chosen(result, orders, people, first_adult, cousin_limit)
+  }
+
+  claim if fails e {
+    has_nobody_to_draw(e, orders, people, first_adult, cousin_limit)
+  }
+
+  // Families stay apart: only someone who is named is in two different couples.
+  claim if succeeds {
+    every a in result {
+      every b in result { share_only_named(orders, a, b) }
+    }
+  }
 
   var pools = pools_for(orders, people, first_adult, cousin_limit)
   var chosen = List<Parents>()
   for place, order in orders {
+    invariant chosen.size == place and are_chosen(chosen, orders, people, first_adult, cousin_limit)
+    invariant every a in chosen {
+      every b in chosen { share_only_named(orders, a, b) }
+    }
+
+    invariant has_pools_for(pools, orders)
+    invariant are_free(pools, chosen, orders, people, first_adult, cousin_limit)
+
     chosen.push(match (order.mother, order.father) {
       (:named(mother), :named(father)) => Parents { mother, father }
       (:named(mother), :drawn_from(group)) => {
@@ -113,9 +178,14 @@ pub fn choose_parents(
 // Returns just the pools that the orders draw from, without anyone whom an order names.
 fn pools_for(orders: [Order], people: [Person], first_adult: Size, cousin_limit: Size) -> Pools {
   proved require has_separate_generations(people)
+  claim never panics
+  claim has_pools_for(result, orders)
+  claim are_free(result, [], orders, people, first_adult, cousin_limit)
 
   var pools = Pools()
   for order in orders {
+    invariant every _, pool in pools { pool.is_empty() }
+
     if order.mother is :drawn_from(group) { pools[(group, :female)] = [] }
     if order.father is :drawn_from(group) { pools[(group, :male)] = [] }
   }
@@ -124,6 +194,20 @@ fn pools_for(orders: [Order], people: [Person], first_adult: Size, cousin_limit:
 
   named = named_adults(orders)
   for id in first_adult..people.size {
+    invariant every (group, sex), pool in pools {
+      pool.all_distinct(single => single.id) and every single in pool {
+        single.id < id
+          and is_single(people, single, sex, cousin_limit)
+          and may_be(single.id, :drawn_from(group), [], orders, people, first_adult)
+      }
+    }
+
+    invariant every done in first_adult..id {
+      if pools.get((people[done].group, people[done].sex)) is some(pool) {
+        named.has(done) or pool.any(single => single.id == done)
+      }
+    }
+
     if named.has(id) { continue }
     edit pool = pools.get((people[id].group, people[id].sex)) else continue
     pool.push(Single { id, lineage: lineage(people, id, cousin_limit) })
@@ -136,8 +220,22 @@ fn pools_for(orders: [Order], people: [Person], first_adult: Size, cousin_limit:
 // as likely. Trying them in turn from a random start, as pairing does, would favor whoever comes
 // after a run of relatives.
 fn draw_unrelated(edit pool: List<Single>, ancestors: Set<Size>, edit rng: Rng) -> Size? {
+  proved require pool.all_distinct(single => single.id)
+  claim never panics
+  claim pool.all_distinct(single => single.id)
+  claim every single in pool { (old pool).has(single) and result != single.id }
+  claim every single in old pool { result == single.id or pool.has(single) }
+  claim if result is some(id) {
+    any single in old pool { single.id == id and not ancestors.has_any(single.lineage) }
+  } else {
+    every single in old pool { ancestors.has_any(single.lineage) }
+  }
+
   // The relatives who have been tried gather at the end, and stay for later draws.
   for last in reverse 0..pool.size {
+    invariant is_permutation(pool, old pool)
+    invariant every i in last..pool.size { ancestors.has_any(pool[i].lineage) }
+
     at = rng.below(last + 1)
     if not ancestors.has_any(pool[at].lineage) { return pool.swap_remove(at).id }
     pool.swap(at, last)

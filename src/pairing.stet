@@ -137,7 +137,7 @@ pub fn pair_up(
   couples
 }
 
-spec fn is_single(people: [Person], single: Single, sex: Sex, cousin_limit: Int) -> Bool {
+pub spec fn is_single(people: [Person], single: Single, sex: Sex, cousin_limit: Int) -> Bool {
   single.id < people.size and people[single.id].sex == sex and every id: Size {
     single.lineage.has(id) == descends(people, single.id, id, cousin_limit)
   }
