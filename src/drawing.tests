@@ -1,4 +1,5 @@
 import random
+import ./pedigree { founders_of }
 
 // Everyone who is marked descends from person 100.
 fn pool_of(is_related: [Bool]) -> List<Single> {
@@ -30,4 +31,13 @@ test "coming after a run of relatives makes nobody likelier" {
 
   // That's four standard deviations on each side.
   expect [0, 6, 7].all(id => 897 <= counts[id] <= 1103)
+}
+
+// Laboratories keep their seeds, and the rest of the generation comes from the same numbers.
+test "orders that name both parents use no random numbers" (seed: u64) {
+  orders = [Order { mother: :named(0), father: :named(3), group: 0, children: 2 }]
+  var used = random.new(seed), fresh = random.new(seed)
+  expect choose_parents(orders, founders_of([4]), 0, 1, edit used)
+    == [Parents { mother: 0, father: 3 }]
+  expect used.next() == fresh.next()
 }
