@@ -144,7 +144,7 @@ Everyone's segments stay in memory, at 32 bytes each, and later generations have
 
 At 10,000 people, one person's shares or one pair's segments took under 0.1 ms. Pairing slows down when nearly everyone is too closely related, each through different ancestors, since each woman then tries each man: 10,000 people with no relatives allowed at all took 12 s to run out of couples.
 
-Breeding 10,000 children of founders took 0.1 s, with 5,000 orders or with none. Among 10,000 adults, one's possible partners took 2 ms with a limit of 2. Two people's nearest shared ancestors took under 0.1 ms at a depth of 4, and 0.8 s through all of 200 generations.
+Breeding 10,000 children of founders took 0.1 s, with 5,000 orders, open or not, or with none. Draws slow down as pairing does when nearly everyone is related: with a limit of 8, it took 1.4 s to fill 3,300 open orders among 10,000 adults and refuse the next. Among 10,000 adults, one's possible partners took 2 ms with a limit of 2. Two people's nearest shared ancestors took under 0.1 ms at a depth of 4, and 0.8 s through all of 200 generations.
 
 To get an error and keep the population when a generation won't fit in memory, call `breed` or `breed_with_orders` inside the crate's `stet::Limits::new().memory(bytes).run(…)`. The error's kind is then `TooLarge`, and nothing has changed.
 - The limit is on what the one call adds, and the call may go over it by about twice what the population already holds. A population of 0.6 GB grew to 1.8 GB under a limit of 1 MB. So no limit protects one that has filled a third of the memory.
@@ -154,12 +154,13 @@ To get an error and keep the population when a generation won't fit in memory, c
 These hold for every setup, seed and series of calls.
 - **Coverage.** Everyone's segments cover each chromosome copy exactly, without gaps or overlaps.
 - **Inheritance.** Each position of a child's maternal copy has the origin that one of the mother's two copies has at that position, and likewise for the father.
-- **Relatives.** Every child's parents are a woman and a man with no ancestor in common within the limit, whether they were ordered or not. Only adults whom an order names have children with two partners.
-- **Orders.** Each order gets just its number of children, from its own mother and father and in its own group, and the ids that are returned for it are theirs. They're the first of their group, in the list's order. No other child has a parent whom an order names.
+- **Relatives.** Every child's parents are a woman and a man with no ancestor in common within the limit, whether they were named, drawn or paired at random. Only adults whom an order names have children with two partners.
+- **Orders.** Each order gets just its number of children, all from one couple and in its own group, and the ids that are returned for it are theirs. They're the first of their group, in the list's order. The couple has each parent that the order names. A child who wasn't ordered has no parent whom an order names or draws.
+- **Open orders.** A drawn parent is of the newest generation and the right sex, and was born in the group that the order gives. No order names them, and no other order drew them.
 - **Founders** come first, group by group in the setup's numbers, and only they have no parents. Each of a founder's copies is one segment, labeled with their own id and that copy's side.
 - **Origins.** Every segment of a person's names a founder, who is that person or one of their ancestors.
 - **Generations.** `breed` and `breed_with_orders` add the number of children asked for to each group, as women and men in turn, and return their ids. Their parents are of the generation just before. Unless the child was ordered, the mixing rates gave both some chance of settling in that group. Nobody who was already born changes.
-- **Refusals.** Both calls refuse the wrong number of groups, and then rates that name an unknown group or add up to too much. Next comes the first bad order, with its place and a reason that's true of it. Otherwise they're refused just when a group that's to have more children than its orders give has no possible couple, among the adults whom no order names and after they have moved, and they name such a group. A refusal changes nothing. `new` refuses just a genome that has no chromosomes or is too long, `possible_partners` just an unknown id or an earlier generation's, and the other calls just an unknown id.
+- **Refusals.** Both calls refuse the wrong number of groups, and then rates that name an unknown group or add up to too much. Next comes the first bad order, with its place and a reason that's true of it. If none is bad, an open order is refused only when nobody can be drawn for it, after some allowed draws for the orders before it. Once every order has its couple, they're refused just when a group that's to have more children than its orders give has no possible couple, among the adults whom no order names or draws and after they have moved, and they name such a group. A refusal changes nothing. `new` refuses just a genome that has no chromosomes or is too long, `possible_partners` just an unknown id or an earlier generation's, and the other calls just an unknown id.
 - **True shares.** A share's count of positions is the total length of the person's segments from that group's founders, and the counts add up to the whole genome.
 - **True sharing.** Both people have each segment that's reported as shared. Wherever a copy of one's has the same origin as a copy of the other's, that position is reported exactly once for those two copies, so the lengths add up to the number of such matches. The segments come by chromosome, then by sides, and then by position.
 - **Family trees** hold the person and their ancestors within the given generations, each once and in order of id, and nobody else.
@@ -178,8 +179,9 @@ A length or a spacing of 0, a single rate over a million, or any number but the 
 ## What's only tested
 - That copies really are shuffled: crossovers come independently and at the setup's spacing, either copy is as likely to be passed on, siblings share half on average and half siblings a quarter, and each ordered child gets fresh draws.
 - That among unrelated adults each couple is as likely to form, and that birth order favors no man when some are ruled out. The limit on relatives makes some possible couples likelier than others.
+- That everyone who can be drawn for an open order is as likely, and that orders which name both parents use no random numbers to get them.
 - That each random couple is as likely to get a child, and that adults move at the mixing rates.
-- That a seed gives the same population each time, and that different generations and seeds don't repeat each other's draws. The compiler checks that `new` and the calls that breed use no clock and no outside randomness.
+- That a seed gives the same population each time, with the same drawn parents, and that different generations and seeds don't repeat each other's draws. The compiler checks that `new` and the calls that breed use no clock and no outside randomness.
 - That `breed_with_orders` with no orders gives what `breed` does.
 - Which reason is given for an order that's bad in several ways.
 - That `TooLarge` leaves the population as it was, and that `AnswerLost` leaves it with the whole new generation.
