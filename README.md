@@ -155,18 +155,24 @@ These hold for every setup, seed and series of calls.
 - **Coverage.** Everyone's segments cover each chromosome copy exactly, without gaps or overlaps.
 - **Inheritance.** Each position of a child's maternal copy has the origin that one of the mother's two copies has at that position, and likewise for the father.
 - **Relatives.** Every child's parents are a woman and a man with no ancestor in common within the limit, whether they were named, drawn or paired at random. Only adults whom an order names have children with two partners.
-- **Orders.** Each order gets just its number of children, all from one couple and in its own group, and the ids that are returned for it are theirs. They're the first of their group, in the list's order. The couple has each parent that the order names. A child who wasn't ordered has no parent whom an order names or draws.
+- **Orders.** Each order gets just its number of children, all from one couple and in its own group, and the ids that are returned for it are theirs. They're the first of their group, in the list's order. A parent whom the order names is one of that couple. A child who wasn't ordered has no parent whom an order names or draws.
 - **Open orders.** A drawn parent is of the newest generation and the right sex, and was born in the group that the order gives. No order names them, and no other order drew them.
 - **Founders** come first, group by group in the setup's numbers, and only they have no parents. Each of a founder's copies is one segment, labeled with their own id and that copy's side.
 - **Origins.** Every segment of a person's names a founder, who is that person or one of their ancestors.
 - **Generations.** `breed` and `breed_with_orders` add the number of children asked for to each group, as women and men in turn, and return their ids. Their parents are of the generation just before. Unless the child was ordered, the mixing rates gave both some chance of settling in that group. Nobody who was already born changes.
-- **Refusals.** Both calls refuse the wrong number of groups, and then rates that name an unknown group or add up to too much. Next comes the first bad order, with its place and a reason that's true of it. If none is bad, an open order is refused only when nobody can be drawn for it, after some allowed draws for the orders before it. Once every order has its couple, they're refused just when a group that's to have more children than its orders give has no possible couple, among the adults whom no order names or draws and after they have moved, and they name such a group. A refusal changes nothing. `new` refuses just a genome that has no chromosomes or is too long, `possible_partners` just an unknown id or an earlier generation's, and the other calls just an unknown id.
+- **Refusals to breed** change nothing. They come in this order, and there are no others:
+  1. The wrong number of groups.
+  2. Rates that name an unknown group, or add up to too much.
+  3. The first bad order, with its place and a reason that's true of it.
+  4. An open order for which nobody can be drawn. What's proved is that the orders before it could have drawn everyone who suits it, and not that they did.
+  5. A group that needs a random couple and has none, once the adults whom no order names or draws have moved. The refusal names such a group.
+- **Other refusals.** `new` refuses just a genome that has no chromosomes or is too long. The calls that ask about people refuse just an unknown id, and `possible_partners` also refuses someone of an earlier generation.
 - **True shares.** A share's count of positions is the total length of the person's segments from that group's founders, and the counts add up to the whole genome.
 - **True sharing.** Both people have each segment that's reported as shared. Wherever a copy of one's has the same origin as a copy of the other's, that position is reported exactly once for those two copies, so the lengths add up to the number of such matches. The segments come by chromosome, then by sides, and then by position.
 - **Family trees** hold the person and their ancestors within the given generations, each once and in order of id, and nobody else.
 - **Possible partners** are everyone of the newest generation and the other sex who has no ancestor in common with the person within the limit, each once and in order of id, and nobody else.
-- **Nearest shared ancestors** are everyone who is in both family trees and has no child who is, each once and in order of id, and nobody else. Each one's two numbers are the depths of the smallest trees that hold them.
-- `new`, `genome`, `family_tree`, `ancestry`, `shared_segments`, `possible_partners` and `nearest_shared_ancestors` never panic, and the two calls that breed only do after 2^56 generations. None of them loops forever.
+- **Nearest shared ancestors** are everyone who is in both family trees and has no child who is, each once and in order of id, and nobody else. Each comes with how many generations they are above each of the two people.
+- **No panics or endless loops** in `new`, the calls that breed or the calls that take an id, apart from one deliberate panic in breeding. That one is written to come after 2^56 generations, but the number isn't proved.
 
 ### Where the proofs stop
 - They say what may come of chance, and not how likely it is. A library that never crossed over, or gave all of a group's children to one couple, would meet them. The tests below cover that.
@@ -181,7 +187,7 @@ A length or a spacing of 0, a single rate over a million, or any number but the 
 - That among unrelated adults each couple is as likely to form, and that birth order favors no man when some are ruled out. The limit on relatives makes some possible couples likelier than others.
 - That everyone who can be drawn for an open order is as likely, and that orders which name both parents use no random numbers to get them.
 - That each random couple is as likely to get a child, and that adults move at the mixing rates.
-- That a seed gives the same population each time, with the same drawn parents, and that different generations and seeds don't repeat each other's draws. The compiler checks that `new` and the calls that breed use no clock and no outside randomness.
+- That a seed gives the same population each time, with the same drawn parents, and that different generations don't repeat each other's draws, under one seed or under consecutive ones. Some seeds that are far apart do repeat each other ([REVIEWS.md](REVIEWS.md)), so number your runs 1, 2, 3 and so on. The compiler checks that `new` and the calls that breed use no clock and no outside randomness.
 - That `breed_with_orders` with no orders gives what `breed` does.
 - Which reason is given for an order that's bad in several ways.
 - That `TooLarge` leaves the population as it was, and that `AnswerLost` leaves it with the whole new generation.
