@@ -36,3 +36,32 @@ These look deliberate, but could hurt a user.
 - Memory limits around the least that README.md allows, and requests for up to 2^56 children under a limit. No population was lost. Numbers in orders at and past 2^56 were refused.
 - Bottlenecks, 100,000 groups, 100,000 generations and 50,000 open orders, for speed.
 - In a scratch copy, a panic after 255 generations left every claim proved. So README.md's "only after 2^56 generations" said more than the claims do.
+
+## 2027-01-07, a second look, at 79d1089
+One more bug was found, through the released crate. The code hasn't changed since the review above, so its two bugs are still open.
+
+### Bug
+**3. `TooLarge` can destroy the whole population.**
+- Input: 10,000 founders in one group, one chromosome of 1,000 positions, the default spacing, a cousin limit of 5, seed 1 and no mixing. Breed 10,000 children five times with no memory limit. Then call `Limits::new().memory(2_000_000).run(|| population.breed(&[10_000], &[]))`. That's 25 times the least that README.md allows.
+- Right answer: the new generation, or `TooLarge` with all 60,000 people as they were. README.md offers the limit as the way "to get an error and keep the population", and says that after `TooLarge` "nothing has changed".
+- What it did: it gave `TooLarge`, with `handles_closed` set. After that, `people()`, `genome(0)` and `breed` all failed with "the handle was lost". It did so under each of seeds 1 to 20, and so did `breed_with_orders` with one open order.
+
+| Memory limit | The call | The population |
+|-:|-|-|
+| 500,000 | `TooLarge` | kept |
+| 1,000,000, 2,000,000 or 4,000,000 | `TooLarge` | lost |
+| 5,000,000 | bred | kept |
+
+- A second input, with the 22 human autosomes: 10,000 founders, a cousin limit of 1 and seed 1. Breed 100 children ten times, call the crate's `stet::compact(&mut population)`, and breed 9,000 under a limit of 150,600,000. The population is lost in the same way, as it is from about 150.4 to 150.9 million bytes. Without `compact`, that call succeeds.
+- How often: 23 of 1,137 random histories lost their population, in a harness that retried each `TooLarge` with a larger limit and never called `compact`. All 23 had the short chromosome and a cousin limit of 4, the highest that was drawn. Without `compact`, no loss was seen with long chromosomes.
+
+### For the owner to decide
+- **Should README.md explain `crossover_spacing`?** It never says what the number means, or that `with_defaults` sets it to 100,000,000, which takes lengths to be base pairs. Lengths in other units give almost no shuffling, with no warning. Among 10,000 children, a chromosome of 249 (centimorgans) had no crossovers, one of 249,000 had 37, and one of 249,000,000 had 49,972.
+- **Is "no relatives at all" meant for large populations?** README.md warns of 12 s at 10,000 people. With 30,000 in each generation, one chromosome of 1,000 positions and a cousin limit of 100, the eleventh `breed` took 104 s to be refused. The process grew from 0.2 GB to 2 GB during that call, and README.md doesn't say that pairing takes memory.
+
+### What else was tried, and held
+- Textbook genetics, over many generations. In 600 inbred populations with migration, shared lengths matched the pedigree's kinship coefficients. Inbreeding among 20 people after 20 generations was 0.376, against 0.375 in theory. Six generations after two groups merged, ancestry changed 2.503 times per Morgan, against 2.5.
+- The life of a host: 140,000 populations at once, 4,096 made and dropped in turn, 8,192 passed between threads, 20,000 refusals in a row, repeated `TooLarge`, four readers at once, and thread stacks down to 32 KB. Memory didn't leak. A stack of 16 KB got an error.
+- A seed gave the same people and genomes when each generation was bred on another thread, with stopped calls and `compact` in between.
+- The memory in README.md's table of sizes, and its times, though 10,000 people over 20 generations took 10 s here and not 7.
+- For speed: 20,000 chromosomes, a million crossovers in each copy, a million mixing rates, cousin limits of 6 to 8 among 10,000 people, and a family tree of 2.3 million.
