@@ -404,10 +404,11 @@ spec fn Population.may_admit(self, next: NextGeneration) -> Bool {
     }
 }
 
-// Makes `next` the newest generation. It mustn't allocate.
+// Makes `next` the newest generation.
 fn Population.admit(edit self, take next: NextGeneration) {
   proved require @may_admit(next)
   claim never panics
+  claim never allocates
   claim @people == old @people + (old next).people and @genomes == old @genomes + (old next).genomes
   claim @generation == (old next).number
 

@@ -68,6 +68,20 @@ impl<Past: Fn() -> Result<Population>> Trial<Past> {
         assert_same(&population, &self.after)?;
         Ok(bred)
     }
+
+    /// Closes in on the least limit under which the request fits, to within `step` bytes. Just below
+    /// it, the call's last allocation is the one that fails. Returns whether any limit was too low.
+    fn close_in(&self, step: usize) -> Result<bool> {
+        // README.md asks for this much, for the answer.
+        let least = 16 * self.request.children + 32 * self.request.orders.len();
+        let (mut low, mut high) = (least, 1 << 28);
+        while high - low > step {
+            let middle = (low + high) / 2;
+            *(if self.under(middle)? { &mut high } else { &mut low }) = middle;
+        }
+        assert!(high < 1 << 28, "it never fitted");
+        Ok(low > least)
+    }
 }
 
 #[test]
@@ -105,5 +119,56 @@ fn compacted_humans() -> Result<Population> {
 fn a_compacted_population_outlasts_a_generation_that_is_too_large() -> Result<()> {
     let trial = Trial::new(compacted_humans, Request::unordered(9000))?;
     trial.under(150_600_000)?;
+    assert!(trial.close_in(100_000)?);
+    Ok(())
+}
+
+/// A small generator, so that each past can be made again from its number.
+struct Dice(u64);
+
+impl Dice {
+    fn below(&mut self, count: usize) -> usize {
+        self.0 = self.0.wrapping_mul(6364136223846793005).wrapping_add(1442695040888963407);
+        (self.0 >> 33) as usize % count
+    }
+}
+
+/// Draws a population's past, of generations, refusals and compactions.
+fn drawn_past(number: u64) -> Result<Population> {
+    let mut dice = Dice(number);
+    // A call may pass its limit by what the population holds, so children have to outweigh founders.
+    let lengths = vec![1_000_000_000; 1 + dice.below(3)];
+    let setup = Setup::with_defaults(vec![500 + dice.below(1000)], lengths, dice.below(4), number);
+    let mut population = Population::new(&setup)?;
+    for _ in 0..dice.below(10) {
+        match dice.below(5) {
+            0..=2 => assert!(Request::unordered(40 + dice.below(40)).breed(&mut population)),
+            3 => {
+                let limits = Limits::new().memory(1 << 20);
+                assert!(!limits.run(|| Request::unordered(1 << 40).breed(&mut population)));
+            }
+            _ => assert!(compact(&mut population)?),
+        }
+    }
+    if dice.below(2) == 0 {
+        assert!(compact(&mut population)?);
+    }
+    Ok(population)
+}
+
+#[test]
+fn a_population_with_any_past_outlasts_a_limit_that_is_only_just_too_low() -> Result<()> {
+    let (mut dice, mut refused) = (Dice(0), 0);
+    for number in 0..24 {
+        let people = drawn_past(number)?.people()?;
+        let newest = people[people.len() - 1].generation;
+        let woman = people.iter().position(|person| person.generation == newest).unwrap();
+        let (mother, father) = (Parent::Named(woman), Parent::DrawnFrom(0));
+        let orders = vec![Order { mother, father, group: 0, children: 1 }; dice.below(2)];
+
+        let request = Request { children: 400 + dice.below(800), orders };
+        refused += Trial::new(|| drawn_past(number), request)?.close_in(10_000)? as usize;
+    }
+    assert!(refused >= 12, "only {refused} were ever refused");
     Ok(())
 }
