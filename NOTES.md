@@ -16,6 +16,7 @@
 10. **Refusals.** A valid request to breed is refused only if nobody can be drawn for an open order, or if a group that's to have more children than its orders give has no possible couple among the adults whom no order names or draws.
 11. **Orders.** Each order gets exactly its children, from the parents that it names, or from the one that it names and one drawn parent, who was born in the group that it gives. Those parents have no children but the ordered ones.
 12. **True kinship.** The possible partners and the nearest shared ancestors are exactly what the pedigree says.
+13. **Too large.** A call that's refused as too large leaves the population whole, whatever came before it, and later calls give what they would have without it.
 
 ## Other rules
 - A generation with no children ends the population. Nobody is of the newest generation after that.

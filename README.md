@@ -146,7 +146,7 @@ At 10,000 people, one person's shares or one pair's segments took under 0.1 ms. 
 
 Breeding 10,000 children of founders took 0.1 s, with 5,000 orders, open or not, or with none. Draws slow down as pairing does when nearly everyone is related: with a limit of 8, it took 1.4 s to fill 3,300 open orders among 10,000 adults and refuse the next. Among 10,000 adults, one's possible partners took 2 ms with a limit of 2. Two people's nearest shared ancestors took under 0.1 ms at a depth of 4, and 0.8 s through all of 200 generations.
 
-To get an error and keep the population when a generation won't fit in memory, call `breed` or `breed_with_orders` inside the crate's `stet::Limits::new().memory(bytes).run(…)`. The error's kind is then `TooLarge`, and nothing has changed.
+To get an error and keep the population when a generation won't fit in memory, call `breed` or `breed_with_orders` inside the crate's `stet::Limits::new().memory(bytes).run(…)`. The error's kind is then `TooLarge`, and nothing has changed, whether or not the population has been compacted.
 - The limit is on what the one call adds, and the call may go over it by about twice what the population already holds. A population of 0.6 GB grew to 1.8 GB under a limit of 1 MB. So no limit protects one that has filled a third of the memory.
 - Allow at least 8 bytes for each child, or with orders 16 for each child and 32 for each order. With less, the generation may be bred and its ids not fit. That error's kind is `AnswerLost`. Don't retry after it, or you'll breed a second generation. The children are the last of `people()`.
 
@@ -176,7 +176,7 @@ These hold for every setup, seed and series of calls.
 
 ### Where the proofs stop
 - They say what may come of chance, and not how likely it is. A library that never crossed over, or gave all of a group's children to one couple, would meet them. The tests below cover that.
-- They don't say how much memory or time a call takes. Without a memory limit, a population that's too large for the machine can end the process.
+- They don't say how much memory or time a call takes, except that the step which adds a finished generation to the population allocates none. Without a memory limit, a population that's too large for the machine can end the process.
 - They end at the library's edge, and don't cover the passing of values to and from Rust.
 
 ### Checked at run time
@@ -190,6 +190,6 @@ A length or a spacing of 0, a single rate over a million, or any number but the 
 - That a seed gives the same population each time, with the same drawn parents, and that different generations don't repeat each other's draws, under one seed or under consecutive ones. Some seeds that are far apart do repeat each other ([REVIEWS.md](REVIEWS.md)), so number your runs 1, 2, 3 and so on. The compiler checks that `new` and the calls that breed use no clock and no outside randomness.
 - That `breed_with_orders` with no orders gives what `breed` does.
 - Which reason is given for an order that's bad in several ways.
-- That `TooLarge` leaves the population as it was, and that `AnswerLost` leaves it with the whole new generation.
+- That `TooLarge` leaves the population as it was, after any generations, refusals and compactions, and that `AnswerLost` leaves it with the whole new generation.
 - The shares' fractions, that no segment is split needlessly, and the details of refusals other than `CannotBreed` and `BadOrder`.
 - The Rust harness, and the passing of values to and from Rust. Its tests check coverage, inheritance and the limit again on 22,000 human-sized genomes.

@@ -14,13 +14,13 @@ import ./src/orders {
   BadOrder, Order, are_ids_of, are_valid_orders, is_chosen, is_first_bad_order, check_orders,
   has_no_unordered_half_siblings, ids_by_order, may_order,
 }
+import ./src/padded { Padded }
 import ./src/pairing {
   births_keep_limit, has_couple, has_native_couple, has_no_half_siblings, keeps_limit,
 }
 import ./src/pedigree {
   Parents, Person, descends, founders_of, has_separate_generations, is_generation, lineage,
 }
-import ./src/room { move_into, room_for }
 import ./src/setup { BadSetup, Setup }
 import ./src/shares { Share, ancestry_shares, positions_from }
 import ./src/sharing {
@@ -55,30 +55,29 @@ pub data Newborns {
 // Everyone who has ever been born. Ids count from 0 in order of birth, and never change.
 pub type Population {
   setup: Setup,
-  people: List<Person>,
-  genomes: List<List<ChromosomePair>>,
+  people: Padded<Person>,
+  genomes: Padded<List<ChromosomePair>>,
   // The newest generation's number and its first id. Its people are the adults of the next.
   generation: Size = 0,
   first_adult: Size = 0,
-  // `people` and `genomes` can each grow to this size without allocating.
-  capacity: Size = 0,
 }
   claim @genomes.size == @people.size
-  claim @capacity <= 2 * @people.size
   claim @setup.chromosome_lengths.sum() <= 1 << 55
-  claim every person in @people { person.group < @setup.founders.size }
+  claim every person in @people.items() { person.group < @setup.founders.size }
   // **Coverage.**
-  claim every genome in @genomes { is_complete(genome, @setup.chromosome_lengths) }
+  claim every genome in @genomes.items() { is_complete(genome, @setup.chromosome_lengths) }
   // **Inheritance.**
-  claim every id, person in @people { is_child_of(@genomes[id], person, @genomes, @setup) }
+  claim every id, person in @people.items() {
+    is_child_of(@genomes.items()[id], person, @genomes.items(), @setup)
+  }
   // **Founders.** They come first, in the setup's groups, and their copies carry their own labels.
-  claim starts_with_founders(@people, @setup.founders)
-  claim every id, person in @people {
-    if person.parents is none { has_own_labels(@genomes[id], id) }
+  claim starts_with_founders(@people.items(), @setup.founders)
+  claim every id, person in @people.items() {
+    if person.parents is none { has_own_labels(@genomes.items()[id], id) }
   }
   // **Generations.** They don't overlap, and the adults are exactly the newest one.
-  claim has_separate_generations(@people)
-  claim @first_adult <= @people.size and every id, person in @people {
+  claim has_separate_generations(@people.items())
+  claim @first_adult <= @people.size and every id, person in @people.items() {
     if id < @first_adult {
       person.generation < @generation
     } else {
@@ -86,7 +85,7 @@ pub type Population {
     }
   }
   // **Relatives.**
-  claim keeps_limit(@people, @setup.cousin_limit)
+  claim keeps_limit(@people.items(), @setup.cousin_limit)
   claim every method { @setup == old @setup }
 
 // The first people are the founding groups, and they alone have no parents.
@@ -135,7 +134,7 @@ export fn Population.new(setup: Setup) -> Population fails BadSetup uses nothing
   setup.validate()
   people = founders_of(setup.founders)
   genomes = List.filled_by(people.size, id => founder_genome(id, setup.chromosome_lengths))
-  Population { setup, people, genomes }
+  Population { setup, people: Padded.of(people), genomes: Padded.of(genomes) }
 }
 
 // Breeds the next generation, and returns its ids. The newest generation's adults move between
@@ -148,37 +147,42 @@ export fn Population.breed(edit self, children: [Size], mixing: [MixingRate]) ->
   claim terminates
 
   // **Repeatable.** A refusal changes nothing, and a success changes nobody who was born already.
+  spec before = (old @people).items()
   claim if fails { identical(self, old self) }
-  claim (old @people).is_prefix_of(@people) and (old @genomes).is_prefix_of(@genomes)
+  claim before.is_prefix_of(@people.items())
+    and (old @genomes).items().is_prefix_of(@genomes.items())
 
   // **Generations.** The children are the next one, and each group gets the number asked for.
-  spec first = (old @people).size
+  spec first = before.size
   claim if succeeds { @generation == old @generation + 1 }
-  claim if succeeds { is_generation(@people[first..], @generation, children) }
+  claim if succeeds {
+    is_generation(@people.items()[first..], @generation, children)
+  }
+
   claim if succeeds {
     every group, count in children {
-      @people[first..].count(child => child.group == group) == count
+      @people.items()[first..].count(child => child.group == group) == count
     }
   }
 
   claim if succeeds { result == range_list(first, @people.size) }
-  claim every child in @people[first..] {
+  claim every child in @people.items()[first..] {
     child.parents is some(couple)
       and couple.mother >= old @first_adult
       and couple.father >= old @first_adult
   }
 
   // **Relatives.** Nobody has two partners, now or across the calls.
-  claim has_no_half_siblings(@people[first..])
-  claim if has_no_half_siblings(old @people) { has_no_half_siblings(@people) }
+  claim has_no_half_siblings(@people.items()[first..])
+  claim if has_no_half_siblings(before) { has_no_half_siblings(@people.items()) }
 
   // Nobody has a child in a group where the rates don't let them settle.
-  claim every child in @people[first..] {
+  claim every child in @people.items()[first..] {
     child.parents is some(couple)
       and couple.mother < first
       and couple.father < first
-      and may_settle(mixing, @people[couple.mother].group, child.group)
-      and may_settle(mixing, @people[couple.father].group, child.group)
+      and may_settle(mixing, @people.items()[couple.mother].group, child.group)
+      and may_settle(mixing, @people.items()[couple.father].group, child.group)
   }
 
   // **Refusals.** A valid request is only refused if a group that's to have children has no
@@ -193,12 +197,12 @@ export fn Population.breed(edit self, children: [Size], mixing: [MixingRate]) ->
 
   claim if is_valid {
     last settle returned adults
-      and is_settlement(adults, old @people, old @first_adult, mixing, [])
+      and is_settlement(adults, before, old @first_adult, mixing, [])
       and if any group in 0..groups {
-        lacks_couple(old @people, adults, children, [], @setup.cousin_limit, group)
+        lacks_couple(before, adults, children, [], @setup.cousin_limit, group)
       } {
         fails :no_couple(named)
-          and lacks_couple(old @people, adults, children, [], @setup.cousin_limit, named)
+          and lacks_couple(before, adults, children, [], @setup.cousin_limit, named)
       } else {
         succeeds
       }
@@ -207,7 +211,7 @@ export fn Population.breed(edit self, children: [Size], mixing: [MixingRate]) ->
   // With no mixing that doesn't depend on chance: one possible couple in each group is enough.
   claim if children.size == groups and mixing.is_empty() {
     succeeds == every group, count in children {
-      count == 0 or has_native_couple(old @people, old @generation, group, @setup.cousin_limit)
+      count == 0 or has_native_couple(before, old @generation, group, @setup.cousin_limit)
     }
   }
 
@@ -232,13 +236,18 @@ export fn Population.breed_with_orders(
   claim terminates
 
   // **Repeatable.**
+  spec before = (old @people).items()
   claim if fails { identical(self, old self) }
-  claim (old @people).is_prefix_of(@people) and (old @genomes).is_prefix_of(@genomes)
+  claim before.is_prefix_of(@people.items())
+    and (old @genomes).items().is_prefix_of(@genomes.items())
 
   // **Generations.**
-  spec first = (old @people).size
+  spec first = before.size
   claim if succeeds { @generation == old @generation + 1 }
-  claim if succeeds { is_generation(@people[first..], @generation, children) }
+  claim if succeeds {
+    is_generation(@people.items()[first..], @generation, children)
+  }
+
   claim if succeeds { result.all == range_list(first, @people.size) }
 
   // **Orders.** Each has the parents that it names, or one of them and one who could be drawn.
@@ -246,7 +255,7 @@ export fn Population.breed_with_orders(
   claim if succeeds {
     last choose_parents returned chosen
       and chosen.size == orders.size
-      and are_chosen(chosen, orders, old @people, old @first_adult, limit)
+      and are_chosen(chosen, orders, before, old @first_adult, limit)
   }
 
   // Each gets its number of children, from that couple and in its group.
@@ -257,8 +266,8 @@ export fn Population.breed_with_orders(
       and every place, ids in result.by_order {
         are_ids_of(ids, orders, place, children, first) and every id in ids {
           first <= id < @people.size
-            and @people[id].parents == chosen[place]
-            and @people[id].group == orders[place].group
+            and @people.items()[id].parents == chosen[place]
+            and @people.items()[id].group == orders[place].group
         }
       }
   }
@@ -267,15 +276,15 @@ export fn Population.breed_with_orders(
   claim if succeeds {
     last choose_parents returned chosen and every id in first..@people.size {
       (any ids in result.by_order { ids.has(id) })
-        or (@people[id].parents is some(couple)
-          and may_pair_at_random(old @people, couple.mother, @people[id].group, mixing, chosen)
-          and may_pair_at_random(old @people, couple.father, @people[id].group, mixing, chosen))
+        or (@people.items()[id].parents is some(couple)
+          and may_pair_at_random(before, couple.mother, @people.items()[id].group, mixing, chosen)
+          and may_pair_at_random(before, couple.father, @people.items()[id].group, mixing, chosen))
     }
   }
 
   // **Relatives.** Generations don't overlap, so these are all the children that their parents
   // have.
-  claim has_no_unordered_half_siblings(@people[first..], orders)
+  claim has_no_unordered_half_siblings(@people.items()[first..], orders)
 
   // **Refusals.** They come in this order.
   spec groups = (old @setup).founders.size
@@ -283,22 +292,21 @@ export fn Population.breed_with_orders(
     fails :wrong_group_count(expected, given) and expected == groups and given == children.size
   } else if not are_valid_rates(mixing, groups) {
     fails BadMixing
-  } else if not are_valid_orders(orders, old @people, old @generation, children, limit) {
+  } else if not are_valid_orders(orders, before, old @generation, children, limit) {
     fails BadOrder(refusal)
-      and is_first_bad_order(refusal, orders, old @people, old @generation, children, limit)
+      and is_first_bad_order(refusal, orders, before, old @generation, children, limit)
   } else if fails BadOrder(refusal) {
-    has_nobody_to_draw(refusal, orders, old @people, old @first_adult, limit)
+    has_nobody_to_draw(refusal, orders, before, old @first_adult, limit)
   } else {
     last choose_parents returned chosen
       and chosen.size == orders.size
-      and are_chosen(chosen, orders, old @people, old @first_adult, limit)
+      and are_chosen(chosen, orders, before, old @first_adult, limit)
       and last settle returned adults
-      and is_settlement(adults, old @people, old @first_adult, mixing, chosen)
+      and is_settlement(adults, before, old @first_adult, mixing, chosen)
       and if any group in 0..groups {
-        lacks_couple(old @people, adults, children, orders, limit, group)
+        lacks_couple(before, adults, children, orders, limit, group)
       } {
-        fails :no_couple(named)
-          and lacks_couple(old @people, adults, children, orders, limit, named)
+        fails :no_couple(named) and lacks_couple(before, adults, children, orders, limit, named)
       } else {
         succeeds
       }
@@ -336,12 +344,13 @@ data NextGeneration {
   genomes: List<List<ChromosomePair>>,
   // Each order's couple.
   chosen: ProofOnly<List<Parents>>,
-  // This is none if the population has room already.
-  room: Room?,
+  // Each is none if the population has room already.
+  room_for_people: List<Person>?,
+  room_for_genomes: List<List<ChromosomePair>>?,
 }
 
-// Empty lists that can each grow to this capacity without allocating.
-data Room { capacity: Size, people: List<Person>, genomes: List<List<ChromosomePair>> }
+// Fills the slots of those who aren't born yet.
+const nobody = Person { generation: 0, group: 0, sex: :female, parents: none }
 
 fn Population.next_generation(
   self,
@@ -351,35 +360,30 @@ fn Population.next_generation(
 ) -> NextGeneration fails CannotBreed | BadMixing | BadOrder {
   claim if succeeds { @may_admit(result) }
 
+  people = @people.items()
   group_count = @setup.founders.size
   if children.size != group_count { fail :wrong_group_count(group_count, children.size) }
   check_rates(mixing, group_count)
-  check_orders(orders, @people, @generation, children, @setup.cousin_limit)
+  check_orders(orders, people, @generation, children, @setup.cousin_limit)
 
   // Each generation has its own stream of numbers, so a refused attempt uses up none.
   number = Size.of(@generation + 1) else out_of_generations()
   var rng = random.stream(@setup.seed, number)
 
-  chosen = choose_parents(orders, @people, @first_adult, @setup.cousin_limit, edit rng)
-  adults = settle(@people, @first_adult, group_count, mixing, chosen, edit rng)
+  chosen = choose_parents(orders, people, @first_adult, @setup.cousin_limit, edit rng)
+  adults = settle(people, @first_adult, group_count, mixing, chosen, edit rng)
   proof if orders.is_empty() { couples_without_mixing(self, adults, mixing) }
   births =
-    plan_births(@people, adults, children, orders, chosen, number, @setup.cousin_limit, edit rng)
+    plan_births(people, adults, children, orders, chosen, number, @setup.cousin_limit, edit rng)
   genomes = @conceive_all(births, edit rng)
   NextGeneration {
     number,
-    room: @room_to_add(births.size),
+    room_for_people: @people.room_for(births.size, nobody),
+    room_for_genomes: @genomes.room_for(births.size, []),
     people: births,
     genomes,
     chosen: proof_only(chosen),
   }
-}
-
-fn Population.room_to_add(self, count: Size) -> Room? {
-  total = @people.size + count
-  if total <= @capacity { return none }
-  capacity: Size = max(total, 2 * @capacity)
-  Room { capacity, people: room_for(capacity), genomes: room_for(capacity) }
 }
 
 fn Population.ids_of(self, next: NextGeneration) -> List<Size> {
@@ -388,19 +392,17 @@ fn Population.ids_of(self, next: NextGeneration) -> List<Size> {
 
 // Admitting this generation would keep the population's rules.
 spec fn Population.may_admit(self, next: NextGeneration) -> Bool {
-  total = @people.size + next.people.size
   next.number == @generation + 1
     and next.genomes.size == next.people.size
-    and (if next.room is some(room) {
-      room.capacity <= 2 * total and room.people.is_empty() and room.genomes.is_empty()
-    })
+    and @people.can_take(next.people.size, next.room_for_people)
+    and @genomes.can_take(next.genomes.size, next.room_for_genomes)
     and every i, child in next.people {
       child.generation == next.number
         and child.group < @setup.founders.size
         and child.parents is some(couple)
-        and may_order(@people, @generation, couple, @setup.cousin_limit)
+        and may_order(@people.items(), @generation, couple, @setup.cousin_limit)
         and is_complete(next.genomes[i], @setup.chromosome_lengths)
-        and is_child_of(next.genomes[i], child, @genomes, @setup)
+        and is_child_of(next.genomes[i], child, @genomes.items(), @setup)
     }
 }
 
@@ -409,21 +411,16 @@ fn Population.admit(edit self, take next: NextGeneration) {
   proved require @may_admit(next)
   claim never panics
   claim never allocates
-  claim @people == old @people + (old next).people and @genomes == old @genomes + (old next).genomes
+  claim @people.items() == old @people.items() + (old next).people
+    and @genomes.items() == old @genomes.items() + (old next).genomes
   claim @generation == (old next).number
 
-  NextGeneration { number, people, genomes, room, .. } = take next
-  proof births_keep_limit(@people, people, @setup.cousin_limit)
-
-  if take room is some(spare) {
-    @capacity = spare.capacity
-    move_into(edit @people, take spare.people)
-    move_into(edit @genomes, take spare.genomes)
-  }
+  NextGeneration { number, people, genomes, room_for_people, room_for_genomes, .. } = take next
+  proof births_keep_limit(@people.items(), people, @setup.cousin_limit)
 
   (@generation, @first_adult) = (number, @people.size)
-  @people.append(people)
-  @genomes.append(genomes)
+  @people.append(people, room_for_people)
+  @genomes.append(genomes, room_for_genomes)
 }
 
 fn out_of_generations() -> never { panic("2^56 generations have been bred") }
@@ -440,13 +437,13 @@ fn Population.conceive_all(
   claim never panics
   claim result.size == births.size
   claim every genome in result { is_complete(genome, @setup.chromosome_lengths) }
-  claim every i, child in births { is_child_of(result[i], child, @genomes, @setup) }
+  claim every i, child in births { is_child_of(result[i], child, @genomes.items(), @setup) }
 
   var genomes = List<List<ChromosomePair>>()
   for child in births {
     parents = child.parents else panic("only founders have no parents")
-    mother = @genomes[parents.mother]
-    father = @genomes[parents.father]
+    mother = @genomes.items()[parents.mother]
+    father = @genomes.items()[parents.father]
     genomes.push(
       conceive(mother, father, @setup.chromosome_lengths, @setup.crossover_spacing, edit rng)
     )
@@ -457,9 +454,9 @@ fn Population.conceive_all(
 
 // Returns the whole pedigree. A person's id is their index in it.
 export fn Population.people(self) -> List<Person> {
-  claim result == @people
+  claim result == @people.items()
 
-  @people
+  @people.items()
 }
 
 // Returns a person and their ancestors up to `generations` back, each once, in order of id. The
@@ -475,17 +472,18 @@ export fn Population.family_tree(self, id: Size, generations: Size) -> List<Rela
 
   claim if succeeds {
     every other: Size {
-      result.any(relative => relative.id == other) == descends(@people, id, other, generations)
+      result.any(relative => relative.id == other)
+        == descends(@people.items(), id, other, generations)
     }
   }
 
   claim if succeeds {
-    every relative in result { @people.get(relative.id) == relative.person }
+    every relative in result { @people.items().get(relative.id) == relative.person }
   }
 
   @check_id(id)
-  ids = lineage(@people, id, generations).keys().sorted()
-  ids.map(member => Relative { id: member, person: @people[member] })
+  ids = lineage(@people.items(), id, generations).keys().sorted()
+  ids.map(member => Relative { id: member, person: @people.items()[member] })
 }
 
 // Returns everyone, in any group, with whom this adult could be ordered a child, in order of id.
@@ -495,7 +493,7 @@ export fn Population.possible_partners(self, id: Size) -> List<Size>
   claim terminates
   claim if id >= @people.size {
     fails UnknownPerson
-  } else if @people[id].generation != @generation {
+  } else if @people.items()[id].generation != @generation {
     fails NotNewest
   } else {
     succeeds
@@ -506,13 +504,13 @@ export fn Population.possible_partners(self, id: Size) -> List<Size>
     every other: Size {
       result.has(other)
         == (may_order(
-          @people,
+          @people.items(),
           @generation,
           Parents { mother: id, father: other },
           @setup.cousin_limit,
         )
           or may_order(
-            @people,
+            @people.items(),
             @generation,
             Parents { mother: other, father: id },
             @setup.cousin_limit,
@@ -526,7 +524,7 @@ export fn Population.possible_partners(self, id: Size) -> List<Size>
 
   @check_id(id)
   if id < @first_adult { fail NotNewest { id } }
-  partners_of(@people, id, @first_adult, @setup.cousin_limit)
+  partners_of(@people.items(), id, @first_adult, @setup.cousin_limit)
 }
 
 // Returns everyone who is in both people's family trees of this depth and has no child who is in
@@ -545,14 +543,14 @@ export fn Population.nearest_shared_ancestors(
   claim if succeeds {
     every id: Size {
       result.any(ancestor => ancestor.id == id)
-        == is_nearest_shared(@people, first, second, id, generations)
+        == is_nearest_shared(@people.items(), first, second, id, generations)
     }
   }
 
   claim if succeeds {
     every ancestor in result {
-      is_above(@people, first, ancestor.id, ancestor.above_first)
-        and is_above(@people, second, ancestor.id, ancestor.above_second)
+      is_above(@people.items(), first, ancestor.id, ancestor.above_first)
+        and is_above(@people.items(), second, ancestor.id, ancestor.above_second)
     }
   }
 
@@ -562,25 +560,25 @@ export fn Population.nearest_shared_ancestors(
 
   @check_id(first)
   @check_id(second)
-  nearest_shared(@people, first, second, generations)
+  nearest_shared(@people.items(), first, second, generations)
 }
 
 // Returns a person's segments, as a pair of copies for each chromosome.
 export fn Population.genome(self, id: Size) -> List<ChromosomePair> fails UnknownPerson {
   claim never panics
   claim terminates
-  claim if id < @people.size { succeeds and result == @genomes[id] } else { fails }
+  claim if id < @people.size { succeeds and result == @genomes.items()[id] } else { fails }
 
   // **Origins.**
   claim if succeeds {
     every founder: Size {
-      if names_founder(result, founder) { is_founding_ancestor(@people, id, founder) }
+      if names_founder(result, founder) { is_founding_ancestor(@people.items(), id, founder) }
     }
   }
 
   @check_id(id)
   proof origins_are_ancestors(self, id)
-  @genomes[id]
+  @genomes.items()[id]
 }
 
 // Returns a person's true ancestry, as a share for each founding group.
@@ -593,14 +591,15 @@ export fn Population.ancestry(self, id: Size) -> List<Share> fails UnknownPerson
   claim if succeeds {
     result.size == @setup.founders.size
       and every group, share in result {
-        share.positions == positions_from(@genomes[id], @people, group)
+        share.positions == positions_from(@genomes.items()[id], @people.items(), group)
       }
       and result.sum(share => share.positions) == 2 * @setup.chromosome_lengths.sum()
   }
 
   @check_id(id)
   proof origins_are_ancestors(self, id)
-  ancestry_shares(@genomes[id], @setup.chromosome_lengths, @people, @setup.founders.size)
+  genome = @genomes.items()[id]
+  ancestry_shares(genome, @setup.chromosome_lengths, @people.items(), @setup.founders.size)
 }
 
 // Returns the segments that two people inherited in common, by chromosome, then by the two sides,
@@ -613,21 +612,22 @@ export fn Population.shared_segments(self, first: Size, second: Size) -> List<Sh
   claim succeeds == (first < @people.size and second < @people.size)
 
   // **True sharing.**
+  spec genomes = @genomes.items()
   claim if succeeds {
-    has_only_shared(result, @genomes[first], @genomes[second])
-      and has_all_shared(result, @genomes[first], @genomes[second], @setup.chromosome_lengths)
+    has_only_shared(result, genomes[first], genomes[second])
+      and has_all_shared(result, genomes[first], genomes[second], @setup.chromosome_lengths)
   }
 
   // No position is reported twice, so the lengths add up to the true amount that's shared.
   claim if succeeds { has_no_repeats(result) }
   claim if succeeds {
     total_length(result)
-      == matching_positions(@genomes[first], @genomes[second], @setup.chromosome_lengths)
+      == matching_positions(genomes[first], genomes[second], @setup.chromosome_lengths)
   }
 
   @check_id(first)
   @check_id(second)
-  find_shared(@genomes[first], @genomes[second], @setup.chromosome_lengths)
+  find_shared(@genomes.items()[first], @genomes.items()[second], @setup.chromosome_lengths)
 }
 
 fn Population.check_id(self, id: Size) fails UnknownPerson {
@@ -638,20 +638,20 @@ fn Population.check_id(self, id: Size) fails UnknownPerson {
 proof fn origins_are_ancestors(population: Population, id: Size) {
   require id < population.people.size
   claim every founder: Size {
-    if names_founder(population.genomes[id], founder) {
-      is_founding_ancestor(population.people, id, founder)
+    if names_founder(population.genomes.items()[id], founder) {
+      is_founding_ancestor(population.people.items(), id, founder)
     }
   }
 
-  decreases population.people[id].generation
+  decreases population.people.items()[id].generation
 
-  if population.people[id].parents is some(parents) {
+  if population.people.items()[id].parents is some(parents) {
     origins_are_ancestors(population, parents.mother)
     origins_are_ancestors(population, parents.father)
-    genomes = population.genomes
+    genomes = population.genomes.items()
     prove every founder: Size {
       if names_founder(genomes[id], founder) {
-        is_founding_ancestor(population.people, id, founder)
+        is_founding_ancestor(population.people.items(), id, founder)
       }
     } by {
       no_new_founder(
@@ -671,7 +671,7 @@ proof fn couples_without_mixing(
   settled: [List<Size>],
   mixing: [MixingRate],
 ) {
-  spec people = population.people
+  spec people = population.people.items()
   spec limit = population.setup.cousin_limit
 
   require is_settlement(settled, people, population.first_adult, mixing, [])
