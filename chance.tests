@@ -123,6 +123,50 @@ test "no two generations pair alike, under one seed or under several" {
   expect shapes.size == seeds.size * 20
 }
 
+// Steps by which a harness might space its seeds. The last four come from well-known generators.
+const strides: List<u64> = [
+  1,
+  1 << 32,
+  1 << 58,
+  0x9E3779B97F4A7C15,
+  0xBF58476D1CE4E5B9,
+  0x94D049BB133111EB,
+  6364136223846793005,
+]
+
+test "no two generations pair alike, wherever seeds start and however they're spaced" (base: u64) {
+  for stride in strides {
+    var shapes = Set<List<(Int, Int)>>()
+    for run in 0..9 {
+      var population = unrestricted([20], base +% stride *% u64(run))
+      for generation in 0..3 {
+        children = population.breed([20], [])
+        shapes.add(family_shape(population, children, 20 * generation))
+      }
+    }
+
+    expect shapes.size == 9 * 3
+  }
+}
+
+// Returns the parents of the third generation's first child, and where her copies change origin.
+fn recorded_run(seed: u64) -> (Size, Size, List<Size>) {
+  var population = outbred([1_000_000], 1_000_000, seed)
+  for _ in 0..3 { _ = population.breed([60], []) }
+  Parents { mother, father } = parents_of(population, 180)
+  pair = population.genome(180)[0]
+  (mother, father, (pair.maternal[1..] + pair.paternal[1..]).map(segment => segment.start))
+}
+
+// Laboratories have recorded their seeds, so these must never change.
+test recorded_run {
+  0             => (178, 165, [80625, 100540, 854109, 201138, 484323, 916128])
+  1             => (172, 147, [23922, 498060, 522167, 615178])
+  42            => (152, 175, [69152, 80313, 215098, 354237, 560688, 159746, 739278, 890873])
+  1 << 31       => (156, 129, [225089, 874126, 30955, 127082, 565591, 773973])
+  (1 << 32) - 1 => (150, 155, [241800, 240585, 311289, 475667, 905515])
+}
+
 test "no two copies are shuffled alike, in any child, generation or run" {
   // Each of these is one of 2^64 patterns.
   var patterns = Set<List<Side>>()
