@@ -17,6 +17,7 @@
 11. **Orders.** Each order gets exactly its children, from the parents that it names, or from the one that it names and one drawn parent, who was born in the group that it gives. Those parents have no children but the ordered ones.
 12. **True kinship.** The possible partners and the nearest shared ancestors are exactly what the pedigree says.
 13. **Too large.** A call that's refused as too large leaves the population whole, whatever came before it, and later calls give what they would have without it.
+14. **Seeds.** Different seeds don't repeat each other's draws, and seeds below 2^32 give what they always have.
 
 ## Other rules
 - A generation with no children ends the population. Nobody is of the newest generation after that.
@@ -31,6 +32,7 @@
 - Neighboring segments of a copy never have the same origin.
 - A person may be compared with themselves. Each copy then matches itself whole, and matches the other wherever both have the same origin.
 - The same request is refused in the same way again, since a refusal doesn't advance the random numbers. Change the numbers of children, the rates, the orders or the seed.
+- Two seeds below 2^32 could meet the same random numbers, but only in generations that are over 700 million apart. Ruling that out would change what they give.
 - An order changes the draws for the whole generation. So under the same seed, the other families differ from those that would have been bred without it.
 - There has to be a chromosome, each has at least one position, and together they have at most 2^55, so that shares can be counted exactly.
 

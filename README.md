@@ -41,6 +41,9 @@ fn main() -> Result<(), Box<dyn std::error::Error>> {
 11 segments shared
 ```
 
+### Seeds
+Different seeds give unrelated runs, however you space them. Seeds below 2^32 give what they always have. **Seeds of 2^32 and above changed in January 2027,** so a run that was recorded under one before then won't come out the same.
+
 ## Ordering a family
 Half siblings never occur by chance, since a random couple's partners have no others. This is hosts/rust/examples/half_siblings.rs, which orders two:
 
@@ -187,7 +190,7 @@ A length or a spacing of 0, a single rate over a million, or any number but the 
 - That among unrelated adults each couple is as likely to form, and that birth order favors no man when some are ruled out. The limit on relatives makes some possible couples likelier than others.
 - That everyone who can be drawn for an open order is as likely, and that orders which name both parents use no random numbers to get them.
 - That each random couple is as likely to get a child, and that adults move at the mixing rates.
-- That a seed gives the same population each time, with the same drawn parents, and that different generations don't repeat each other's draws, under one seed or under consecutive ones. Some seeds that are far apart do repeat each other ([REVIEWS.md](REVIEWS.md)), so number your runs 1, 2, 3 and so on. The compiler checks that `new` and the calls that breed use no clock and no outside randomness.
+- That a seed gives the same population each time, with the same drawn parents, and that different generations don't repeat each other's draws, under one seed or under different ones, and that seeds below 2^32 give what they always have. The compiler checks that `new` and the calls that breed use no clock and no outside randomness.
 - That `breed_with_orders` with no orders gives what `breed` does.
 - Which reason is given for an order that's bad in several ways.
 - That `TooLarge` leaves the population as it was, after any generations, refusals and compactions, and that `AnswerLost` leaves it with the whole new generation.

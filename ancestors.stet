@@ -21,6 +21,7 @@ import ./src/pairing {
 import ./src/pedigree {
   Parents, Person, descends, founders_of, has_separate_generations, is_generation, lineage,
 }
+import ./src/seeds { numbers_for }
 import ./src/setup { BadSetup, Setup }
 import ./src/shares { Share, ancestry_shares, positions_from }
 import ./src/sharing {
@@ -368,7 +369,7 @@ fn Population.next_generation(
 
   // Each generation has its own stream of numbers, so a refused attempt uses up none.
   number = Size.of(@generation + 1) else out_of_generations()
-  var rng = random.stream(@setup.seed, number)
+  var rng = numbers_for(@setup.seed, number)
 
   chosen = choose_parents(orders, people, @first_adult, @setup.cousin_limit, edit rng)
   adults = settle(people, @first_adult, group_count, mixing, chosen, edit rng)
