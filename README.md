@@ -41,6 +41,17 @@ fn main() -> Result<(), Box<dyn std::error::Error>> {
 11 segments shared
 ```
 
+### Lengths and crossovers
+`crossover_spacing` is the mean distance between crossovers on a copy that a parent passes on, in the same units as `chromosome_lengths`. So it's the length of 100 centimorgans. `Setup::with_defaults` sets it to 100,000,000, **which takes lengths to be base pairs,** at 1 centimorgan per megabase. For other units, set it yourself:
+
+| Lengths are in | A chromosome of 249 megabases | `crossover_spacing` |
+|-|-:|-:|
+| Base pairs | 249,000,000 | 100,000,000, the default |
+| Kilobases | 249,000 | 100,000 |
+| Centimorgans | 249 | 100 |
+
+Each of those gives about 2.5 crossovers in each copy. The library can't know your units, so a spacing that doesn't match them gets no error. With the default, lengths in kilobases get a thousandth of their crossovers, and lengths in centimorgans next to none, so children inherit whole copies, unshuffled. A spacing that's too small gives too many crossovers, and takes more memory. Crossovers only fall between positions, so in centimorgans no segment is shorter than one.
+
 ### Seeds
 Different seeds give unrelated runs, however you space them. Seeds below 2^32 give what they always have. **Seeds of 2^32 and above changed in January 2027,** so a run that was recorded under one before then won't come out the same.
 

@@ -87,6 +87,20 @@ test "mothers and fathers both keep to a spacing that's far from the default" {
   expect 2300 <= pairs.sum(pair => pair.paternal.size - 1) <= 2700
 }
 
+test "README.md's spacings give 249 centimorgans their crossovers, in any of its units" {
+  (length, crossover_spacing) = each((249, 100), (249_000, 100_000), (249_000_000, 100_000_000))
+  var population = Population.new(Setup {
+    founders: [10_000],
+    chromosome_lengths: [length],
+    cousin_limit: 1,
+    seed: 1,
+    crossover_spacing,
+  })
+
+  pairs = population.breed([10_000], []).map(id => population.genome(id)[0])
+  expect 48_000 <= pairs.sum(pair => pair.maternal.size + pair.paternal.size - 2) <= 52_000
+}
+
 test "crossovers are independent of each other, and of the other parent's" {
   // With a spacing of 2, each position's source is a toss of a coin. A child has 6 of those.
   var population = outbred([3], 2), counts = Map<List<Side>, Int>()

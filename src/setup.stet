@@ -11,7 +11,8 @@ pub data Setup {
   // generations. 0 allows siblings, 1 allows first cousins, and 2 allows second cousins.
   cousin_limit: Size,
   seed: u64,
-  // The mean number of positions between crossovers. The default is 1 centimorgan per megabase.
+  // The mean number of positions between crossovers. The default takes lengths to be base pairs,
+  // at 1 centimorgan per megabase. Give 100,000 for kilobases, and 100 for centimorgans.
   crossover_spacing: Length = 100_000_000,
 }
 
