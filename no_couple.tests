@@ -3,10 +3,11 @@ import ./ancestors { Population }
 import ./src/births { CannotBreed }
 import ./src/mixing { MixingRate }
 import ./src/orders { Order, Parent }
+import ./src/pedigree { Sex }
 import ./src/setup { Setup }
 
-fn founded(founders: [Size], seed: u64 = 1) -> Population {
-  Population.new(Setup { founders, chromosome_lengths: [1000], cousin_limit: 1, seed })
+fn founded(founders: [Size], cousin_limit: Size = 1, seed: u64 = 1) -> Population {
+  Population.new(Setup { founders, chromosome_lengths: [1000], cousin_limit, seed })
 }
 
 fn one_child(mother: Size, father: Parent) -> Order {
@@ -62,4 +63,48 @@ test "siblings are too closely related" {
   why = refusal(population, [1], [], [])
   expect message(why)
     == "group 0 has 2 women and 2 men left to pair at random, but they're too closely related"
+}
+
+type Few = Int where 0 <= it <= 5
+
+// Each of the first two groups is one family of this many siblings, and the third has nobody.
+fn families(sizes: [Few; 2], cousin_limit: Size, seed: u64) -> Population {
+  var population = founded([2, 2, 0], cousin_limit, seed)
+  _ = population.breed([sizes[0], sizes[1], 0], [])
+  population
+}
+
+test "a refusal counts who is left, and blames relatives just if a lower limit would help" (
+  seed: u64,
+  sizes: [Few; 2],
+) {
+  (strict, lax) = (families(sizes, 1, seed), families(sizes, 0, seed))
+
+  // The first woman may be named in orders that draw men from the second family.
+  draws = each(0..3)
+  orders = List.filled(draws, one_child(4, :drawn_from(1)))
+  men_abroad = strict.people()[4..].count(adult => adult.group == 1 and adult.sex == :male)
+  if draws > 0 and (sizes[0] == 0 or men_abroad < draws) { return }
+
+  // Each family settles in one group, and one group is to have a child who wasn't ordered.
+  homes: [Size; 2] = [each(0..3), each(0..3)]
+  group = each(0..3)
+  mixing = [everyone_moves(0, homes[0]), everyone_moves(1, homes[1])]
+  var children: List<Size> = [draws, 0, 0]
+  children[group] += 1
+
+  settled = strict.people()[4..].filter(adult => homes[adult.group] == group)
+  women = settled.count(adult => adult.sex == :female) - Int(draws > 0 and homes[0] == group)
+  men = settled.count(adult => adult.sex == :male) - (if homes[1] == group { draws } else { 0 })
+
+  why = refusal(strict, children, mixing, orders) else {
+    expect women > 0 and men > 0
+    return
+  }
+
+  text = "{why}"
+  expect text.starts_with("group {group} ")
+  expect text.contains("{women.with_noun("woman", "women")} and {men.with_noun("man", "men")}")
+  expect text.contains("no woman") == (women == 0) and text.contains("no man") == (men == 0)
+  expect text.contains("relat") == (refusal(lax, children, mixing, orders) is none)
 }
