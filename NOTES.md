@@ -1,7 +1,7 @@
 # Notes
 
 ## Open questions about the spec
-- **May a drawn parent also pair at random?** The ticket for open orders doesn't say. They don't, since that would give them a second partner, against rule 3. So draws can leave a group with no random couple, and rule 10 now allows that refusal.
+None.
 
 ## Rules that must always hold
 1. **Coverage.** A person's segments cover each chromosome copy exactly, without gaps or overlaps.
@@ -18,6 +18,7 @@
 12. **True kinship.** The possible partners and the nearest shared ancestors are exactly what the pedigree says.
 13. **Too large.** A call that's refused as too large leaves the population whole, whatever came before it, and later calls give what they would have without it.
 14. **Seeds.** Different seeds don't repeat each other's draws, and seeds below 2^32 give what they always have.
+15. **True reasons.** A refusal for want of a couple gives a reason that's true.
 
 ## Other rules
 - A generation with no children ends the population. Nobody is of the newest generation after that.
@@ -33,6 +34,7 @@
 - A person may be compared with themselves. Each copy then matches itself whole, and matches the other wherever both have the same origin.
 - The same request is refused in the same way again, since a refusal doesn't advance the random numbers. Change the numbers of children, the rates, the orders or the seed.
 - Two seeds below 2^32 could meet the same random numbers, but only in generations that are over 700 million apart. Ruling that out would change what they give.
+- If several groups lack a couple, the refusal names the first.
 - An order changes the draws for the whole generation. So under the same seed, the other families differ from those that would have been bred without it.
 - There has to be a chromosome, each has at least one position, and together they have at most 2^55, so that shares can be counted exactly.
 

@@ -140,7 +140,7 @@ An order that leaves both parents open is refused as `BothOpen`. Once the whole 
 | `ancestry(id)` | The share from each founding group, as an exact count of positions and as a fraction. |
 | `shared_segments(a, b)` | Where a copy of one person's and a copy of the other's have the same origin. A shared stretch comes as several segments that touch if its origin changes partway, or if it goes on in a person's other copy. Relatives who share both copies get a position more than once. So before you compare lengths with a detector that can't tell copies apart, sort each chromosome's segments by `start`, and join those that touch or overlap. |
 
-In each generation, adults first move between groups. A mixing rate is an adult's chance of moving, in parts per million. Then each group's women and men pair at random, and each child goes to a random couple. With a `cousin_limit` of n, partners have no ancestor in common within n generations: 0 allows siblings and half siblings, 1 first cousins, and 2 second cousins. If a group is to have children who weren't ordered and has no such couple, the call fails with `NoCouple` and changes nothing. [NOTES.md](NOTES.md) has the finer rules.
+In each generation, adults first move between groups. A mixing rate is an adult's chance of moving, in parts per million. Then each group's women and men pair at random, and each child goes to a random couple. With a `cousin_limit` of n, partners have no ancestor in common within n generations: 0 allows siblings and half siblings, 1 first cousins, and 2 second cousins. If a group is to have children who weren't ordered and has no such couple, the call fails with `NoCouple { group, women, men }` and changes nothing. That gives how many women and men were left to pair at random there, after orders, draws and moves. If both are above zero, they're too closely related. Otherwise a lower limit won't help. [NOTES.md](NOTES.md) has the finer rules.
 
 Three things may surprise you:
 - **The limit counts only the nearest link.** A limit of 1 allows double first cousins, who share as much as half siblings do. With four founders, couples are that close from their grandchildren on.
@@ -179,7 +179,7 @@ These hold for every setup, seed and series of calls.
   2. Rates that name an unknown group, or add up to too much.
   3. The first bad order, with its place and a reason that's true of it.
   4. An open order for which nobody can be drawn. What's proved is that the orders before it could have drawn everyone who suits it, and not that they did.
-  5. A group that needs a random couple and has none, once the adults whom no order names or draws have moved. The refusal names such a group.
+  5. A group that needs a random couple and has none, once the adults whom no order names or draws have moved. The refusal names such a group, with the numbers of women and men who settled there.
 - **Other refusals.** `new` refuses just a genome that has no chromosomes or is too long. The calls that ask about people refuse just an unknown id, and `possible_partners` also refuses someone of an earlier generation.
 - **True shares.** A share's count of positions is the total length of the person's segments from that group's founders, and the counts add up to the whole genome.
 - **True sharing.** Both people have each segment that's reported as shared. Wherever a copy of one's has the same origin as a copy of the other's, that position is reported exactly once for those two copies, so the lengths add up to the number of such matches. The segments come by chromosome, then by sides, and then by position.
@@ -203,6 +203,7 @@ A length or a spacing of 0, a single rate over a million, or any number but the 
 - That each random couple is as likely to get a child, and that adults move at the mixing rates.
 - That a seed gives the same population each time, with the same drawn parents, and that different generations don't repeat each other's draws, under one seed or under different ones, and that seeds below 2^32 give what they always have. The compiler checks that `new` and the calls that breed use no clock and no outside randomness.
 - That `breed_with_orders` with no orders gives what `breed` does.
+- The words of `NoCouple`'s message, which blames relatives only when women and men are both left.
 - Which reason is given for an order that's bad in several ways.
 - That `TooLarge` leaves the population as it was, after any generations, refusals and compactions, and that `AnswerLost` leaves it with the whole new generation.
 - The shares' fractions, that no segment is split needlessly, and the details of refusals other than `CannotBreed` and `BadOrder`.

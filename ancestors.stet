@@ -1,6 +1,6 @@
 // Breeds a fictional population whose true ancestry is known.
 import random
-import ./src/births { CannotBreed, lacks_couple, orders_are_filled, plan_births }
+import ./src/births { CannotBreed, are_counted, lacks_couple, orders_are_filled, plan_births }
 import ./src/drawing { are_chosen, choose_parents, has_nobody_to_draw }
 import ./src/genome {
   ChromosomePair, conceive, founder_genome, has_own_labels, is_complete, is_inherited,
@@ -187,7 +187,7 @@ export fn Population.breed(edit self, children: [Size], mixing: [MixingRate]) ->
   }
 
   // **Refusals.** A valid request is only refused if a group that's to have children has no
-  // possible couple, once the adults have moved.
+  // possible couple, once the adults have moved. The refusal counts those who settled there.
   spec groups = (old @setup).founders.size
   spec is_valid = children.size == groups and are_valid_rates(mixing, groups)
   claim if children.size != groups {
@@ -202,8 +202,9 @@ export fn Population.breed(edit self, children: [Size], mixing: [MixingRate]) ->
       and if any group in 0..groups {
         lacks_couple(before, adults, children, [], @setup.cousin_limit, group)
       } {
-        fails :no_couple(named)
+        fails :no_couple(named, women, men)
           and lacks_couple(before, adults, children, [], @setup.cousin_limit, named)
+          and are_counted(before, adults[named], women, men)
       } else {
         succeeds
       }
@@ -307,7 +308,9 @@ export fn Population.breed_with_orders(
       and if any group in 0..groups {
         lacks_couple(before, adults, children, orders, limit, group)
       } {
-        fails :no_couple(named) and lacks_couple(before, adults, children, orders, limit, named)
+        fails :no_couple(named, women, men)
+          and lacks_couple(before, adults, children, orders, limit, named)
+          and are_counted(before, adults[named], women, men)
       } else {
         succeeds
       }

@@ -61,22 +61,22 @@ test "children have to be given for each group" {
 test "a group of siblings can only breed if the limit allows it" {
   var strict = Population.new(setup_with([2], 1)), lax = Population.new(setup_with([2], 0))
   expect strict.breed([6], []) succeeds and lax.breed([6], []) succeeds
-  expect strict.breed([6], []) fails :no_couple(0)
+  expect strict.breed([6], []) fails :no_couple(0, 3, 3)
   expect lax.breed([6], []) succeeds
 }
 
 test "a generation with no children ends the line" {
   var population = Population.new(setup_with([4]))
   expect population.breed([0], []) == []
-  expect population.breed([1], []) fails :no_couple(0)
+  expect population.breed([1], []) fails :no_couple(0, 0, 0)
 }
 
 test "a group with no founders can be settled from the others" {
   // Group 0 has one woman. Group 1 has a man and a woman, and both move.
   var population = Population.new(setup_with([1, 2, 0]))
   mixing = [0, 1].map(from => MixingRate { from, to: 2, per_million: 1_000_000 })
-  expect population.breed([0, 0, 1], []) fails :no_couple(2)
-  expect population.breed([0, 1, 1], mixing) fails :no_couple(1)
+  expect population.breed([0, 0, 1], []) fails :no_couple(2, 0, 0)
+  expect population.breed([0, 1, 1], mixing) fails :no_couple(1, 0, 0)
   expect population.breed([0, 0, 1], mixing) == [3]
   expect population.people()[3] is Person { group: 2, parents: some(Parents { father: 1, .. }), .. }
 }
@@ -92,7 +92,7 @@ type Few = Int where 0 <= it <= 3
 fn small_history(seed: u64, cousin_limit: Few) -> Population {
   var population = Population.new(setup_with([10, 8], cousin_limit, seed))
   for _ in 0..4 {
-    _ = population.breed([8, 10], both_ways) catch :no_couple(_) { break }
+    _ = population.breed([8, 10], both_ways) catch :no_couple(_, _, _) { break }
   }
 
   population
@@ -133,7 +133,7 @@ test "a seed gives the same history each time, and another seed gives another" {
 
 test "a refused generation has no effect on the next attempt" {
   var refused = Population.new(setup_with([6, 1])), direct = Population.new(setup_with([6, 1]))
-  expect refused.breed([5, 5], []) fails :no_couple(1)
+  expect refused.breed([5, 5], []) fails :no_couple(1, 1, 0)
   expect refused.breed([5, 0], []) == direct.breed([5, 0], [])
   expect refused == direct
 }
@@ -198,8 +198,8 @@ test "a refusal says what was wrong" {
   expect "{NotNewest { id: 9 }}" == "person 9 isn't of the newest generation"
   expect "{CannotBreed.wrong_group_count(2, 3)}"
     == "there are 2 groups, but children were given for 3"
-  expect "{CannotBreed.no_couple(1)}"
-    == "group 1 has no woman and man who are unrelated enough to pair"
+  expect "{CannotBreed.no_couple(1, 1, 3)}"
+    == "group 1 has 1 woman and 3 men left to pair at random, but they're too closely related"
   expect "{BadMixing.unknown_group(4)}" == "there's no group 4"
   expect "{BadMixing.rates_too_high(0)}"
     == "the mixing rates from group 0 add up to more than a million"
@@ -209,7 +209,7 @@ test "a refusal says what was wrong" {
 test "a large generation of siblings is refused without delay" {
   var population = Population.new(Setup { ..setup_with([2], 1), chromosome_lengths: [1] })
   _ = population.breed([100_000], [])
-  expect population.breed([1], []) fails :no_couple(0)
+  expect population.breed([1], []) fails :no_couple(0, 50_000, 50_000)
 }
 
 test "pairing keeps pace with a large generation that came through a bottleneck" {
@@ -219,7 +219,7 @@ test "pairing keeps pace with a large generation that came through a bottleneck"
   var population =
     Population.new(Setup { ..setup_with([founders, 200], cousin_limit), chromosome_lengths: [1] })
   for _ in 0..min(cousin_limit, 2) { _ = population.breed([40_000, 200], []) }
-  expect population.breed([1, 0], []) fails :no_couple(0)
+  expect population.breed([1, 0], []) fails :no_couple(0, 20_000, 20_000)
 
   // A few newcomers, who are related to none of them, are enough.
   expect population.breed([1, 0], [MixingRate { from: 1, to: 0, per_million: 100_000 }]) succeeds

@@ -191,7 +191,11 @@ fn ordered_history(seed: u64, cousin_limit: Few) -> Population {
     Population.new(Setup { founders: sizes, chromosome_lengths: [1], cousin_limit, seed })
   for _ in 0..4 {
     var orders = good_orders(edit population, cousin_limit, edit rng)
-    born = breed_drawable(edit population, edit orders, cousin_limit) catch :no_couple(group) {
+    born = breed_drawable(
+      edit population,
+      edit orders,
+      cousin_limit,
+    ) catch :no_couple(group, _, _) {
       expect orders.filter(order => order.group == group).sum(order => order.children)
         < sizes[group]
       continue

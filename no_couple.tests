@@ -32,27 +32,32 @@ fn message(why: CannotBreed?) -> Text { "{why else panic("it wasn't refused")}" 
 
 test "orders can take all of a group's women" {
   why = refusal(founded([4, 4]), [3, 0], [], [one_child(0, :named(1)), one_child(2, :named(1))])
+  expect why == :no_couple(0, 0, 1)
   expect message(why) == "group 0 has no woman left to pair at random (0 women and 1 man)"
 }
 
 test "draws can take all of a group's men" {
   why = refusal(founded([4, 4]), [3, 0], [], List.filled(2, one_child(0, :drawn_from(0))))
+  expect why == :no_couple(0, 1, 0)
   expect message(why) == "group 0 has no man left to pair at random (1 woman and 0 men)"
 }
 
 test "a draw can take another group's only man" {
   why = refusal(founded([2, 2]), [1, 1], [], [one_child(0, :drawn_from(1))])
+  expect why == :no_couple(1, 1, 0)
   expect message(why) == "group 1 has no man left to pair at random (1 woman and 0 men)"
 }
 
 test "moves can take everyone" {
   why = refusal(founded([4, 4]), [3, 0], [everyone_moves(0, 1)], [])
+  expect why == :no_couple(0, 0, 0)
   expect message(why)
     == "group 0 has no woman and no man left to pair at random (0 women and 0 men)"
 }
 
 test "a group may have had nobody" {
   why = refusal(founded([4, 0]), [0, 1], [], [])
+  expect why == :no_couple(1, 0, 0)
   expect message(why)
     == "group 1 has no woman and no man left to pair at random (0 women and 0 men)"
 }
@@ -61,6 +66,7 @@ test "siblings are too closely related" {
   var population = founded([2])
   _ = population.breed([4], [])
   why = refusal(population, [1], [], [])
+  expect why == :no_couple(0, 2, 2)
   expect message(why)
     == "group 0 has 2 women and 2 men left to pair at random, but they're too closely related"
 }
@@ -101,6 +107,8 @@ test "a refusal counts who is left, and blames relatives just if a lower limit w
     expect women > 0 and men > 0
     return
   }
+
+  expect why == :no_couple(group, women, men)
 
   text = "{why}"
   expect text.starts_with("group {group} ")

@@ -93,7 +93,7 @@ test "rates are refused before an order with nobody to draw, and a missing coupl
   }
 
   // Both of group 0's men are drawn.
-  expect population.breed_with_orders([1, 3], [], orders[..2]) fails :no_couple(0)
+  expect population.breed_with_orders([1, 3], [], orders[..2]) fails :no_couple(0, 2, 0)
 }
 
 test "random couples have the children who weren't ordered" (seed: u64) {

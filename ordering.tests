@@ -86,7 +86,11 @@ test "groups and rates are refused before a bad order, and a missing couple afte
     reason: :no_children,
   }
 
-  expect population.breed_with_orders([3, 0], [everyone_moves(0, 1)], bad[..1]) fails :no_couple(0)
+  expect population.breed_with_orders([3, 0], [everyone_moves(0, 1)], bad[..1]) fails :no_couple(
+    0,
+    0,
+    0,
+  )
 }
 
 test "a group that orders fill needs no random couple, whatever the rates" (seed: u64) {
@@ -100,7 +104,7 @@ test "a group that orders fill needs no random couple, whatever the rates" (seed
 test "adults whom an order names don't pair at random" (seed: u64) {
   var population = founders(seed)
   orders = [order(0, 1, 0, 1), order(2, 1, 0, 1)]
-  expect population.breed_with_orders([3, 0], [], orders) fails :no_couple(0)
+  expect population.breed_with_orders([3, 0], [], orders) fails :no_couple(0, 0, 1)
   expect population.breed_with_orders([3, 0], [everyone_moves(1, 0)], orders) succeeds
   expect parents_of(population, 10) is (4 | 6, 3 | 5 | 7)
 }
@@ -109,8 +113,8 @@ test "with no orders, a seed gives what breed gives" (seed: u64) {
   var with_none = founders(seed, 0), plain = founders(seed, 0)
   mixing = [MixingRate { from: 0, to: 1, per_million: 200_000 }]
   for _ in 0..3 {
-    ids = plain.breed([9, 6], mixing) catch _ {
-      expect with_none.breed_with_orders([9, 6], mixing, []) fails :no_couple(0)
+    ids = plain.breed([9, 6], mixing) catch :no_couple(_, women, men) {
+      expect with_none.breed_with_orders([9, 6], mixing, []) fails :no_couple(0, women, men)
       break
     }
 
@@ -127,7 +131,7 @@ test "a large generation of half siblings is ordered, and then refused, without 
   orders = List.filled_by(50_000, woman => order(2 * woman, 1, 0, 2))
   expect population.breed_with_orders([100_000], [], orders).by_order[49_999] == [199_998, 199_999]
   expect population.possible_partners(100_000) == []
-  expect population.breed([1], []) fails :no_couple(0)
+  expect population.breed([1], []) fails :no_couple(0, 50_000, 50_000)
 }
 
 test "possible partners are of the other sex and unrelated, in any group" (seed: u64) {

@@ -12,16 +12,28 @@ import ./pedigree { Parents, Person, has_separate_generations, is_generation, se
 pub type CannotBreed =
   // The numbers of children weren't given for exactly the population's groups.
   | wrong_group_count(expected: Size, given: Size)
-  // This group was to have children who weren't ordered, but no two of its adults may pair.
-  | no_couple(group: Size)
+  // This group was to have children who weren't ordered, but no two of its adults may pair. This
+  // many were left to pair at random there, after orders, draws and moves. If both numbers are
+  // above zero, they're too closely related.
+  | no_couple(group: Size, women: Size, men: Size)
 
 CannotBreed is Shown {
   fn text(self) -> Text {
     match self {
       :wrong_group_count(expected, given) =>
         "there are {expected} groups, but children were given for {given}"
-      :no_couple(group) => "group {group} has no woman and man who are unrelated enough to pair"
+      :no_couple(group, women, men) => "group {group} has {who_is_left(women, men)}"
     }
+  }
+}
+
+fn who_is_left(women: Size, men: Size) -> Text {
+  counts = "{women.with_noun("woman", "women")} and {men.with_noun("man", "men")}"
+  match (women, men) {
+    (0, 0) => "no woman and no man left to pair at random ({counts})"
+    (0, _) => "no woman left to pair at random ({counts})"
+    (_, 0) => "no man left to pair at random ({counts})"
+    else => "{counts} left to pair at random, but they're too closely related"
   }
 }
 
@@ -38,6 +50,12 @@ pub spec fn lacks_couple(
     and group < adults_by_group.size
     and children[group] > ordered_in(orders, group)
     and not has_couple(people, adults_by_group[group], cousin_limit)
+}
+
+// These adults are just this many women and men.
+pub spec fn are_counted(people: [Person], adults: [Size], women: Int, men: Int) -> Bool {
+  women == adults.count(id => id < people.size and people[id].sex == :female)
+    and men == adults.count(id => id < people.size and people[id].sex == :male)
 }
 
 // Each child's parents may pair. If the child's turn in their group is an order's, they're that
@@ -94,8 +112,9 @@ pub fn plan_births(
   }
 
   claim if fails e {
-    e is :no_couple(group)
+    e is :no_couple(group, women, men)
       and lacks_couple(people, adults_by_group, children, orders, cousin_limit, group)
+      and are_counted(people, adults_by_group[group], women, men)
   }
 
   claim if succeeds { has_no_unordered_half_siblings(result, orders) }
@@ -134,7 +153,9 @@ pub fn plan_births(
               and if child.group == group { couples.has(couple) }))
       }
 
-      parents = ordered[group].get(index) else rng.choice(couples) else fail :no_couple(group)
+      parents = ordered[group].get(index)
+        else rng.choice(couples)
+        else fail no_couple_in(group, people, adults_by_group[group])
 
       prove if index < ordered[group].size {
         is_ordered_turn(orders, chosen, group, index, parents)
@@ -154,6 +175,14 @@ pub fn plan_births(
   }
 
   births
+}
+
+fn no_couple_in(group: Size, people: [Person], adults: [Size]) -> CannotBreed {
+  proved require every id in adults { id < people.size }
+
+  women = adults.count(id => people[id].sex == :female)
+  men = adults.count(id => people[id].sex == :male)
+  :no_couple(group, women, men)
 }
 
 // The children who have an order's turns are just those whose ids are given for it.

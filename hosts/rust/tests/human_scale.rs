@@ -93,7 +93,8 @@ fn siblings_share_half_of_their_genome_on_average() -> Result<()> {
     assert!((0.035..0.05).contains(&deviation), "{deviation}");
 
     // They can't pair with each other, and the population is still usable after it has said so.
-    let refusal = PopulationBreedFailure::CannotBreed(CannotBreed::NoCouple { group: 0 });
+    let no_couple = CannotBreed::NoCouple { group: 0, women: 1000, men: 1000 };
+    let refusal = PopulationBreedFailure::CannotBreed(no_couple);
     assert!(matches!(population.breed(&[1], &[]), Err(Error::Failed(why)) if why == refusal));
     assert_eq!(population.people()?.len(), 2002);
     Ok(())

@@ -47,6 +47,14 @@ fn refusals_arrive_as_their_own_types() -> Result<()> {
     let bad = BadOrder { place: 2, reason: OrderProblem::NobodyToDraw { group: 0 } };
     assert!(matches!(error, Error::Failed(why) if why == Refusal::BadOrder(bad)));
 
+    let error = population.breed_with_orders(&[3], &[], &orders).unwrap_err();
+    assert_eq!(
+        error.to_string(),
+        "group 0 has no woman left to pair at random (0 women and 1 man)"
+    );
+    let no_couple = CannotBreed::NoCouple { group: 0, women: 0, men: 1 };
+    assert!(matches!(error, Error::Failed(why) if why == Refusal::CannotBreed(no_couple)));
+
     assert_eq!(population.breed_with_orders(&[2], &[], &orders)?.by_order, [[4], [5]]);
     let too_old = PopulationPossiblePartnersFailure::NotNewest(NotNewest { id: 3 });
     assert!(matches!(population.possible_partners(3), Err(Error::Failed(why)) if why == too_old));
@@ -71,7 +79,8 @@ fn ten_thousand_children_of_one_man_take_no_longer_than_any_others() -> Result<(
     assert!(ordered.possible_partners(10_000)?.is_empty());
 
     let start = Instant::now();
-    let refusal = PopulationBreedFailure::CannotBreed(CannotBreed::NoCouple { group: 0 });
+    let no_couple = CannotBreed::NoCouple { group: 0, women: 5000, men: 5000 };
+    let refusal = PopulationBreedFailure::CannotBreed(no_couple);
     assert!(matches!(ordered.breed(&[10_000], &[]), Err(Error::Failed(why)) if why == refusal));
     assert!(start.elapsed() < Duration::from_secs(1));
     Ok(())
