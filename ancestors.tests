@@ -198,8 +198,8 @@ test "a refusal says what was wrong" {
   expect "{NotNewest { id: 9 }}" == "person 9 isn't of the newest generation"
   expect "{CannotBreed.wrong_group_count(2, 3)}"
     == "there are 2 groups, but children were given for 3"
-  expect "{CannotBreed.no_couple(1, 1, 3)}"
-    == "group 1 has 1 woman and 3 men left to pair at random, but they're too closely related"
+  expect "{CannotBreed.no_couple(1, 1, 3000)}"
+    == "group 1 has 1 woman and 3000 men left to pair at random, but they're too closely related"
   expect "{BadMixing.unknown_group(4)}" == "there's no group 4"
   expect "{BadMixing.rates_too_high(0)}"
     == "the mixing rates from group 0 add up to more than a million"

@@ -28,7 +28,8 @@ CannotBreed is Shown {
 }
 
 fn who_is_left(women: Size, men: Size) -> Text {
-  counts = "{women.with_noun("woman", "women")} and {men.with_noun("man", "men")}"
+  counts = (if women == 1 { "1 woman" } else { "{women} women" })
+    + (if men == 1 { " and 1 man" } else { " and {men} men" })
   match (women, men) {
     (0, 0) => "no woman and no man left to pair at random ({counts})"
     (0, _) => "no woman left to pair at random ({counts})"
