@@ -2,7 +2,7 @@
 use harness::Result;
 use std::time::{Duration, Instant};
 use stet_ancestors::stet::Error;
-use stet_ancestors::{CannotBreed, Order, Parent, Population, PopulationBreedFailure, Setup};
+use stet_ancestors::{CannotBreed, Order, Parent, Population, PopulationBreedFailure, Setup, Sex};
 
 fn founded(founders: &[usize], cousin_limit: usize) -> Result<Population> {
     Ok(Population::new(&Setup::with_defaults(founders.to_vec(), vec![1000], cousin_limit, 1))?)
@@ -52,5 +52,76 @@ fn the_last_two_mens_children_pair_without_delay() -> Result<()> {
     let orders = [children_of(199_997, 75_000), children_of(199_999, 25_000)].concat();
     population.breed_with_orders(&[100_000], &[], &orders)?;
     within(SECOND, || population.breed(&[1000], &[]))?;
+    Ok(())
+}
+
+/// The newest 20,000 people of group 0 all descend from a few, through partners from group 1.
+#[derive(Debug)]
+struct Clan {
+    /// The few are from group 0 or 2, so their ids are below or above all of their partners'.
+    home: usize,
+    sex: Sex,
+    /// How many children each of the few has, and how many of them are with each partner.
+    children: &'static [usize],
+    per_partner: usize,
+    /// How many generations came before the few, and how many after their children.
+    earlier: usize,
+    later: usize,
+}
+
+fn with_outsider(id: usize, sex: Sex, children: usize) -> Order {
+    let (own, other) = (Parent::Named(id), Parent::DrawnFrom(1));
+    let (mother, father) = if sex == Sex::Female { (own, other) } else { (other, own) };
+    Order { mother, father, group: 0, children }
+}
+
+impl Clan {
+    /// The limit on relatives reaches all the way to the founders.
+    fn breed(&self) -> Result<Population> {
+        let sizes = [8, 42_000, 8];
+        let mut population = founded(&sizes, self.earlier + 1 + self.later)?;
+        let mut few = Vec::from_iter(0..sizes.iter().sum());
+        for _ in 0..self.earlier {
+            few = population.breed(&sizes, &[])?;
+        }
+
+        let people = population.people()?;
+        few.retain(|&id| people[id].group == self.home && people[id].sex == self.sex);
+        let mut orders = Vec::new();
+        for (&id, count) in few.iter().zip(self.children) {
+            let order = with_outsider(id, self.sex, self.per_partner);
+            orders.extend(vec![order; count / self.per_partner]);
+        }
+
+        for left in (0..=self.later).rev() {
+            let outsiders = if left > 0 { 22_000 } else { 0 };
+            let born = population.breed_with_orders(&[20_000, outsiders, 0], &[], &orders)?;
+            let people = population.people()?;
+            let members = born.by_order.concat().into_iter();
+            orders = members.map(|id| with_outsider(id, people[id].sex, 1)).collect();
+        }
+        Ok(population)
+    }
+}
+
+#[test]
+fn pairing_a_clan_takes_no_longer_than_breeding_it_did() -> Result<()> {
+    for (home, sex) in [(0, Sex::Male), (0, Sex::Female), (2, Sex::Male), (2, Sex::Female)] {
+        for children in [&[20_000][..], &[15_000, 5000], &[1000, 18_000, 1000]] {
+            for (per_partner, earlier, later) in [(1, 0, 0), (4, 0, 0), (1, 1, 0), (2, 0, 1)] {
+                let clan = Clan { home, sex, children, per_partner, earlier, later };
+                let start = Instant::now();
+                let mut population = clan.breed()?;
+
+                // The margin is for a machine that's busy with other tests.
+                let limit = start.elapsed() + Duration::from_millis(500);
+                let start = Instant::now();
+                let answer = population.breed(&[1, 0, 0], &[]);
+                assert!(start.elapsed() < limit, "{clan:?} took {:?}", start.elapsed());
+                assert!(children.len() > 1 || answer.is_err());
+                assert!(children.len() == 1 || earlier > 0 || answer.is_ok());
+            }
+        }
+    }
     Ok(())
 }
