@@ -93,6 +93,9 @@ pub fn pair_up(
   // Every free man has one of the ancestors in each of these lists, so a woman who has a whole list
   // needn't search. After a bottleneck, that saves nearly every woman from trying every man.
   var dead_ends = List<List<Size>>()
+
+  // These keep the lists short. Most pairings never need them, so they wait for a search to fail.
+  var descendants = Map<Size, Int>()
   for turn, woman in women {
     invariant every ancestors in dead_ends { each_has_one_of(men, ancestors) }
     invariant every id in adults {
@@ -125,12 +128,15 @@ pub fn pair_up(
       continue
     }
 
-    match find_partner(woman, men, first) {
+    match find_partner(woman, men, first, descendants) {
       :found(at) => {
         couples.push(Parents { mother: woman.id, father: men[at].id })
         _ = men.swap_remove(at)
       }
-      :all_related(through) => dead_ends.push(through)
+      :all_related(through) => {
+        if dead_ends.is_empty() { descendants = count_descendants(men) }
+        dead_ends.push(through)
+      }
     }
   }
 
@@ -165,6 +171,16 @@ fn shuffled_singles(
   ids.map(id => Single { id, lineage: lineage(people, id, cousin_limit) })
 }
 
+// Returns how many of the men have each ancestor.
+fn count_descendants(men: [Single]) -> Map<Size, Int> {
+  var counts = Map<Size, Int>()
+  for man in men {
+    for id in man.lineage { counts.increment(id) }
+  }
+
+  counts
+}
+
 // Each of the men has at least one of these ancestors.
 spec fn each_has_one_of(men: [Single], ancestors: [Size]) -> Bool {
   every man in men {
@@ -178,7 +194,7 @@ type Search =
   | all_related(through: List<Size>)
 
 // Tries the men in turn from `first`, going around, for one who's unrelated to the woman.
-fn find_partner(woman: Single, men: [Single], first: Size) -> Search {
+fn find_partner(woman: Single, men: [Single], first: Size, descendants: Map<Size, Int>) -> Search {
   proved require first < men.size
   claim match result {
     :found(at) => at < men.size and not woman.lineage.has_any(men[at].lineage)
@@ -186,8 +202,7 @@ fn find_partner(woman: Single, men: [Single], first: Size) -> Search {
       and every id in through { woman.lineage.has(id) }
   }
 
-  // The oldest come first, since they have the most descendants.
-  ancestors = woman.lineage.keys().sorted()
+  ancestors = commonest_first(woman.lineage, descendants)
   var needed: Size = 0
   for step in 0..men.size {
     invariant needed <= ancestors.size
@@ -203,6 +218,16 @@ fn find_partner(woman: Single, men: [Single], first: Size) -> Search {
   }
 
   :all_related(ancestors[..needed])
+}
+
+// Puts those with the most descendants first, so that a search needs few of them, and other women
+// have those too. Until they've been counted, the oldest are the best guess.
+fn commonest_first(ancestors: Set<Size>, descendants: Map<Size, Int>) -> List<Size> {
+  claim every id: Size { result.has(id) == ancestors.has(id) }
+
+  var ids = ancestors.keys().sorted()
+  if not descendants.is_empty() { ids.sort_by(id => -i128(descendants.get(id) else 0)) }
+  ids
 }
 
 // Births don't change how the people before them are related.
