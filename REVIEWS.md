@@ -65,3 +65,6 @@ One more bug was found, through the released crate. The code hasn't changed sinc
 - A seed gave the same people and genomes when each generation was bred on another thread, with stopped calls and `compact` in between.
 - The memory in README.md's table of sizes, and its times, though 10,000 people over 20 generations took 10 s here and not 7.
 - For speed: 20,000 chromosomes, a million crossovers in each copy, a million mixing rates, cousin limits of 6 to 8 among 10,000 people, and a family tree of 2.3 million.
+
+## 2027-01-07, what came of these
+All three bugs are fixed. README.md now explains `crossover_spacing`, and `NoCouple` says who was left. The owner settled the other questions as the library works today.
