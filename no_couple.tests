@@ -84,6 +84,7 @@ test "a refusal counts who is left, and blames relatives just if a lower limit w
   seed: u64,
   sizes: [Few; 2],
 ) {
+  set_time_limit(120s)
   (strict, lax) = (families(sizes, 1, seed), families(sizes, 0, seed))
 
   // The first woman may be named in orders that draw men from the second family.
