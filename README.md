@@ -156,7 +156,7 @@ Everyone's segments stay in memory, at 32 bytes each, and later generations have
 | 10,000 | 20 | 7 s | 5 GB |
 | 200 | 200 | 6 s | 6.6 GB |
 
-At 10,000 people, one person's shares or one pair's segments took under 0.1 ms. Pairing slows down when nearly everyone is too closely related, each through different ancestors, since each woman then tries each man: 10,000 people with no relatives allowed at all took 12 s to run out of couples. Large families don't slow it: after 100,000 children of one man or of a few, whatever their ids, the next generation took 0.1 s.
+At 10,000 people, one person's shares or one pair's segments took under 0.1 ms. Pairing slows down when nearly everyone is too closely related, each through different ancestors, since each woman then tries each man: 10,000 people with no relatives allowed at all took 12 s to run out of couples. After 100,000 children of one man or of a few, whatever their ids, the next generation took 0.1 s. Searching a huge family for its few outsiders takes longer: 24 s after 2,000,000 children of two men, who had three quarters and a quarter of them.
 
 Breeding 10,000 children of founders took 0.1 s, with 5,000 orders, open or not, or with none. Draws slow down as pairing does when nearly everyone is related: with a limit of 8, it took 1.4 s to fill 3,300 open orders among 10,000 adults and refuse the next. Among 10,000 adults, one's possible partners took 2 ms with a limit of 2. Two people's nearest shared ancestors took under 0.1 ms at a depth of 4, and 0.8 s through all of 200 generations.
 
