@@ -1,7 +1,7 @@
 // How much of a genome comes from each founding group.
 import ./genome { ChromosomePair, Length, is_complete, names_founder }
 import ./pedigree { Person }
-import ./segments { Segment, covers, origin_inside }
+import ./segments { Segment, covers }
 
 // One founding group's part of a person's genome.
 pub data Share {

@@ -2,22 +2,28 @@
 # Builds the library as a crate, and runs the Rust caller's tests. It runs in the package's folder.
 set -eu
 
-stet build --lib rust ancestors.stet -o dist/rust
-cargo test --offline --quiet --manifest-path hosts/rust/Cargo.toml
-cargo run --offline --quiet --manifest-path hosts/rust/Cargo.toml
+# Runs a cargo command, such as `test` or `run`, on the caller.
+harness() {
+  cargo "$@" --offline --quiet --manifest-path hosts/rust/Cargo.toml
+}
 
-# Laboratories keep their seeds, so a change to what a seed gives shouldn't go unnoticed.
-printed=$(cargo run --offline --quiet --manifest-path hosts/rust/Cargo.toml --example quick_start)
-echo "$printed"
-test "$printed" = "0.492 from group 0
+# Runs the example that's named first, and fails unless it prints just the text that's given second.
+expect_example() {
+  printed=$(harness run --example "$1")
+  echo "$printed"
+  test "$printed" = "$2"
+}
+
+stet build --lib rust ancestors.stet -o dist/rust
+harness test
+harness run
+
+# README.md shows these answers. Laboratories keep their seeds, so they must never change.
+expect_example quick_start "0.492 from group 0
 31 people in her tree
 11 segments shared"
 
-printed=$(cargo run --offline --quiet --manifest-path hosts/rust/Cargo.toml --example half_siblings)
-echo "$printed"
-test "$printed" = "160 and 161 share 81, at 1 and 1 generations"
+expect_example half_siblings "160 and 161 share 81, at 1 and 1 generations"
 
-printed=$(cargo run --offline --quiet --manifest-path hosts/rust/Cargo.toml --example open_order)
-echo "$printed"
-test "$printed" = "80 is a child of 65, with 0.5 from group 1
+expect_example open_order "80 is a child of 65, with 0.5 from group 1
 81 is a child of 79, with 0.5 from group 1"
