@@ -1,6 +1,8 @@
+import ./helpers { everyone_moves, parents_of }
 import ./src/genome { Length }
 import ./src/pedigree { Parents }
 import ./src/plain { all_lines, share_ancestor, spell_out }
+import ./src/samples { Few }
 import ./src/segments { Origin, Segment }
 
 fn setup_with(founders: [Size], cousin_limit: Size = 0, seed: u64 = 1) -> Setup {
@@ -74,7 +76,7 @@ test "a generation with no children ends the line" {
 test "a group with no founders can be settled from the others" {
   // Group 0 has one woman. Group 1 has a man and a woman, and both move.
   var population = Population.new(setup_with([1, 2, 0]))
-  mixing = [0, 1].map(from => MixingRate { from, to: 2, per_million: 1_000_000 })
+  mixing = [0, 1].map(from => everyone_moves(from, 2))
   expect population.breed([0, 0, 1], []) fails :no_couple(2, 0, 0)
   expect population.breed([0, 1, 1], mixing) fails :no_couple(1, 0, 0)
   expect population.breed([0, 0, 1], mixing) == [3]
@@ -85,8 +87,6 @@ const both_ways: List<MixingRate> = [
   MixingRate { from: 0, to: 1, per_million: 100_000 },
   MixingRate { from: 1, to: 0, per_million: 100_000 },
 ]
-
-type Few = Int where 0 <= it <= 3
 
 // Breeds two groups for up to four generations, and stops early if a group can't go on.
 fn small_history(seed: u64, cousin_limit: Few) -> Population {
@@ -114,7 +114,7 @@ test "each child inherits from an unrelated couple of the generation before" (
   people = population.people()
   expect people.size >= 36
   for id in 18..people.size {
-    Parents { mother, father } = people[id].parents else panic("a child has parents")
+    (mother, father) = parents_of(population, id)
     expect people[mother].sex == :female and people[father].sex == :male
     expect [mother, father].all(parent => people[parent].generation == people[id].generation - 1)
     expect not share_ancestor(people, mother, father, cousin_limit)
@@ -140,7 +140,7 @@ test "a refused generation has no effect on the next attempt" {
 
 test "a child of two groups' founders is half of each, wherever they're born" (seed: u64) {
   var population = Population.new(setup_with([1, 1, 0], seed: seed))
-  mixing = [0, 1].map(from => MixingRate { from, to: 2, per_million: 1_000_000 })
+  mixing = [0, 1].map(from => everyone_moves(from, 2))
   _ = population.breed([0, 0, 1], mixing)
 
   nothing = Share { positions: 0, fraction: 0.0 }

@@ -2,10 +2,9 @@
 // can't tell whether `breed` gives them the right settings and random numbers. Each bound is about
 // four standard deviations from the mean.
 import ./ancestors { Population }
+import ./helpers { named_order, parents_of }
 import ./src/genome { ChromosomePair, Length }
 import ./src/mixing { MixingRate }
-import ./src/orders { Order }
-import ./src/pedigree { Parents }
 import ./src/plain { spell_out }
 import ./src/segments { Segment, Side }
 import ./src/setup { Setup }
@@ -27,10 +26,6 @@ fn unrestricted(founders: [Size], seed: u64 = 1) -> Population {
   Population.new(Setup { founders, chromosome_lengths: [1], cousin_limit: 0, seed })
 }
 
-fn parents_of(population: Population, id: Size) -> Parents {
-  population.family_tree(id, 0)[0].person.parents else panic("a child has parents")
-}
-
 // Returns which of the parent's copies each position came from.
 fn sources(passed_on: [Segment], parent: ChromosomePair) -> List<Side> {
   origins = spell_out(passed_on)
@@ -46,7 +41,7 @@ fn sources(passed_on: [Segment], parent: ChromosomePair) -> List<Side> {
 fn shuffles(population: Population, children: [Size], chromosome: Size) -> List<List<Side>> {
   var found = List<List<Side>>()
   for id in children {
-    Parents { mother, father } = parents_of(population, id)
+    (mother, father) = parents_of(population, id)
     pair = population.genome(id)[chromosome]
     found.push(sources(pair.maternal, population.genome(mother)[chromosome]))
     found.push(sources(pair.paternal, population.genome(father)[chromosome]))
@@ -114,7 +109,7 @@ test "crossovers are independent of each other, and of the other parent's" {
 // Returns each child's parents, counted from the first adult, so that generations can be compared.
 fn family_shape(population: Population, children: [Size], first_adult: Size) -> List<(Int, Int)> {
   children.map(id => {
-    Parents { mother, father } = parents_of(population, id)
+    (mother, father) = parents_of(population, id)
     (mother - first_adult, father - first_adult)
   })
 }
@@ -167,7 +162,7 @@ test "no two generations pair alike, wherever seeds start and however they're sp
 fn recorded_run(seed: u64) -> (Size, Size, List<Size>) {
   var population = outbred([1_000_000], 1_000_000, seed)
   for _ in 0..3 { _ = population.breed([60], []) }
-  Parents { mother, father } = parents_of(population, 180)
+  (mother, father) = parents_of(population, 180)
   pair = population.genome(180)[0]
   (mother, father, (pair.maternal[1..] + pair.paternal[1..]).map(segment => segment.start))
 }
@@ -200,13 +195,7 @@ test "no two copies are shuffled alike, in any child, generation or run" {
 
 test "each ordered child's copies are shuffled afresh, even if an order is repeated" {
   var population = outbred([64], 2)
-  orders = [0, 0, 2].map(mother => Order {
-    mother: :named(mother),
-    father: :named(1),
-    group: 0,
-    children: 10,
-  })
-
+  orders = [0, 0, 2].map(mother => named_order(mother, 1, 0, 10))
   children = population.breed_with_orders([40], [], orders).all
   expect Set.of(shuffles(population, children, 0)).size == 40 * 2
 }
@@ -214,7 +203,7 @@ test "each ordered child's copies are shuffled afresh, even if an order is repea
 // Returns how many of these children each mother has. Nobody has two partners.
 fn family_sizes(population: Population, children: [Size]) -> List<Int> {
   var sizes = Map<Size, Int>()
-  for id in children { sizes.increment(parents_of(population, id).mother) }
+  for id in children { sizes.increment(parents_of(population, id).0) }
   sizes.values()
 }
 

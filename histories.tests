@@ -1,14 +1,14 @@
 // Tests generated histories, with orders, against slow and plain forms of the rules.
 import random { Rng }
 import ./ancestors { Newborns, Population }
+import ./helpers { named_order }
 import ./src/kinship { SharedAncestor }
 import ./src/mixing { MixingRate }
 import ./src/orders { BadOrder, Order, OrderProblem, Parent }
 import ./src/pedigree { Parents, Person, Sex }
 import ./src/plain { all_lines, share_ancestor }
+import ./src/samples { Few }
 import ./src/setup { Setup }
-
-type Few = Int where 0 <= it <= 3
 
 const sizes: List<Size> = [7, 6]
 const generation_size = 13
@@ -221,7 +221,7 @@ test "possible partners are just those with whom an order is accepted" (
       _ = trial.breed_with_orders(
         [1, 0],
         [],
-        [Order { mother: :named(mother), father: :named(father), group: 0, children: 1 }],
+        [named_order(mother, father, 0, 1)],
       ) catch BadOrder(_) {
         return false
       }

@@ -1,22 +1,9 @@
 // Tests that a refusal for want of a couple gives a reason that's true.
 import ./ancestors { Population }
+import ./helpers { everyone_moves, founded, named_order, order }
 import ./src/births { CannotBreed }
 import ./src/mixing { MixingRate }
-import ./src/orders { Order, Parent }
-import ./src/pedigree { Sex }
-import ./src/setup { Setup }
-
-fn founded(founders: [Size], cousin_limit: Size = 1, seed: u64 = 1) -> Population {
-  Population.new(Setup { founders, chromosome_lengths: [1000], cousin_limit, seed })
-}
-
-fn one_child(mother: Size, father: Parent) -> Order {
-  Order { mother: :named(mother), father, group: 0, children: 1 }
-}
-
-fn everyone_moves(from: Size, to: Size) -> MixingRate {
-  MixingRate { from, to, per_million: 1_000_000 }
-}
+import ./src/orders { Order }
 
 fn refusal(
   take population: Population,
@@ -31,19 +18,19 @@ fn refusal(
 fn message(why: CannotBreed?) -> Text { "{why else panic("it wasn't refused")}" }
 
 test "orders can take all of a group's women" {
-  why = refusal(founded([4, 4]), [3, 0], [], [one_child(0, :named(1)), one_child(2, :named(1))])
+  why = refusal(founded([4, 4]), [3, 0], [], [named_order(0, 1, 0, 1), named_order(2, 1, 0, 1)])
   expect why == :no_couple(0, 0, 1)
   expect message(why) == "group 0 has no woman left to pair at random (0 women and 1 man)"
 }
 
 test "draws can take all of a group's men" {
-  why = refusal(founded([4, 4]), [3, 0], [], List.filled(2, one_child(0, :drawn_from(0))))
+  why = refusal(founded([4, 4]), [3, 0], [], List.filled(2, order(:named(0), :drawn_from(0), 0, 1)))
   expect why == :no_couple(0, 1, 0)
   expect message(why) == "group 0 has no man left to pair at random (1 woman and 0 men)"
 }
 
 test "a draw can take another group's only man" {
-  why = refusal(founded([2, 2]), [1, 1], [], [one_child(0, :drawn_from(1))])
+  why = refusal(founded([2, 2]), [1, 1], [], [order(:named(0), :drawn_from(1), 0, 1)])
   expect why == :no_couple(1, 1, 0)
   expect message(why) == "group 1 has no man left to pair at random (1 woman and 0 men)"
 }
@@ -71,10 +58,10 @@ test "siblings are too closely related" {
     == "group 0 has 2 women and 2 men left to pair at random, but they're too closely related"
 }
 
-type Few = Int where 0 <= it <= 5
+type FamilySize = Int where 0 <= it <= 5
 
 // Each of the first two groups is one family of this many siblings, and the third has nobody.
-fn families(sizes: [Few; 2], cousin_limit: Size, seed: u64) -> Population {
+fn families(sizes: [FamilySize; 2], cousin_limit: Size, seed: u64) -> Population {
   var population = founded([2, 2, 0], cousin_limit, seed)
   _ = population.breed([sizes[0], sizes[1], 0], [])
   population
@@ -82,14 +69,14 @@ fn families(sizes: [Few; 2], cousin_limit: Size, seed: u64) -> Population {
 
 test "a refusal counts who is left, and blames relatives just if a lower limit would help" (
   seed: u64,
-  sizes: [Few; 2],
+  sizes: [FamilySize; 2],
 ) {
   set_time_limit(120s)
   (strict, lax) = (families(sizes, 1, seed), families(sizes, 0, seed))
 
   // The first woman may be named in orders that draw men from the second family.
   draws = each(0..3)
-  orders = List.filled(draws, one_child(4, :drawn_from(1)))
+  orders = List.filled(draws, order(:named(4), :drawn_from(1), 0, 1))
   men_abroad = strict.people()[4..].count(adult => adult.group == 1 and adult.sex == :male)
   if draws > 0 and (sizes[0] == 0 or men_abroad < draws) { return }
 

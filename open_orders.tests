@@ -1,28 +1,14 @@
 // Tests orders that leave a parent open, through the calls that a laboratory makes.
 import ./ancestors { Population }
+import ./helpers { everyone_moves, named_order, order, parents_of, two_groups }
 import ./src/mixing { BadMixing, MixingRate }
-import ./src/orders { BadOrder, Order, OrderProblem, Parent }
-import ./src/pedigree { Parents }
+import ./src/orders { BadOrder, Order, OrderProblem }
 import ./src/setup { Setup }
-
-fn order(mother: Parent, father: Parent, group: Size, children: Size) -> Order {
-  Order { mother, father, group, children }
-}
-
-fn parents_of(population: Population, id: Size) -> (Size, Size) {
-  Parents { mother, father } = population.people()[id].parents else panic("a child has parents")
-  (mother, father)
-}
-
-// The groups are 0 to 3 and 4 to 7, and the even ids are women.
-fn founders(seed: u64) -> Population {
-  Population.new(Setup { founders: [4, 4], chromosome_lengths: [1000], cousin_limit: 1, seed })
-}
 
 const father_from_abroad: List<Order> = [order(:named(0), :drawn_from(1), 0, 2)]
 
 test "all of an open order's children have one parent from the group that it gives" (seed: u64) {
-  var population = founders(seed)
+  var population = two_groups(seed)
   expect population.breed_with_orders([2, 0], [], father_from_abroad).by_order == [[8, 9]]
   expect parents_of(population, 8) is (0, 5 | 7)
   expect parents_of(population, 9) == parents_of(population, 8)
@@ -34,7 +20,7 @@ test "all of an open order's children have one parent from the group that it giv
 }
 
 test "nobody is drawn twice, and the rates don't matter" (seed: u64) {
-  var population = founders(seed)
+  var population = two_groups(seed)
   mixing = [MixingRate { from: 1, to: 0, per_million: each(0, 1_000_000) }]
   orders = List.filled(2, order(:drawn_from(1), :named(1), 0, 1))
   expect population.breed_with_orders([2, 0], mixing, orders).by_order == [[8], [9]]
@@ -42,21 +28,21 @@ test "nobody is drawn twice, and the rates don't matter" (seed: u64) {
 }
 
 test "someone whom a later order names isn't drawn" (seed: u64) {
-  var population = founders(seed)
-  orders = [order(:named(0), :drawn_from(1), 1, 1), order(:named(2), :named(5), 0, 1)]
+  var population = two_groups(seed)
+  orders = [order(:named(0), :drawn_from(1), 1, 1), named_order(2, 5, 0, 1)]
   expect population.breed_with_orders([1, 1], [], orders).by_order == [[9], [8]]
   expect parents_of(population, 9) == (0, 7) and parents_of(population, 8) == (2, 5)
 }
 
 test "an order with nobody to draw is refused after the checks, and changes nothing" (seed: u64) {
-  var refused = founders(seed), direct = founders(seed)
+  var refused = two_groups(seed), direct = two_groups(seed)
   var orders = List.filled(3, order(:drawn_from(1), :named(1), 0, 1))
   expect refused.breed_with_orders([4, 0], [], orders) fails BadOrder {
     place: 2,
     reason: :nobody_to_draw(1),
   }
 
-  orders.push(order(:named(0), :named(9), 0, 1))
+  orders.push(named_order(0, 9, 0, 1))
   expect refused.breed_with_orders([4, 0], [], orders) fails BadOrder {
     place: 3,
     reason: :unknown_person(9),
@@ -76,14 +62,14 @@ test "a bad open order is refused for its first reason" (seed: u64) {
     (order(:named(0), :drawn_from(1), 0, 2), :too_many(0)),
   ]
 
-  var population = founders(seed)
+  var population = two_groups(seed)
   for (bad, reason) in refusals {
     expect population.breed_with_orders([1, 0], [], [bad]) fails BadOrder { place: 0, reason }
   }
 }
 
 test "rates are refused before an order with nobody to draw, and a missing couple after it" {
-  var population = founders(1)
+  var population = two_groups(1)
   orders = List.filled(3, order(:named(4), :drawn_from(0), 1, 1))
   unknown = [MixingRate { from: 0, to: 2, per_million: 1 }]
   expect population.breed_with_orders([1, 3], unknown, orders) fails BadMixing
@@ -97,21 +83,17 @@ test "rates are refused before an order with nobody to draw, and a missing coupl
 }
 
 test "random couples have the children who weren't ordered" (seed: u64) {
-  var population = founders(seed)
+  var population = two_groups(seed)
   _ = population.breed_with_orders([1, 3], [], [order(:named(0), :drawn_from(0), 0, 1)])
   expect parents_of(population, 8) is (0, 1 | 3)
   for id in 9..=11 { expect parents_of(population, id) is (4 | 6, 5 | 7) }
 }
 
 test "a drawn parent neither moves nor pairs at random" (seed: u64) {
-  var population = founders(seed)
+  var population = two_groups(seed)
   to = each(0, 1)
   children: List<Size> = if to == 0 { [9, 0] } else { [1, 8] }
-  moves = [
-    MixingRate { from: 0, to, per_million: 1_000_000 },
-    MixingRate { from: 1, to: 1 - to, per_million: 1_000_000 },
-  ]
-
+  moves = [everyone_moves(0, to), everyone_moves(1, 1 - to)]
   _ = population.breed_with_orders(children, moves, [order(:named(0), :drawn_from(0), 0, 1)])
   other_man = if parents_of(population, 8) == (0, 1) { 3 } else { 1 }
   for id in 9..=16 { expect parents_of(population, id) == (2, other_man) }
@@ -120,9 +102,9 @@ test "a drawn parent neither moves nor pairs at random" (seed: u64) {
 // The women are 8, 10 and 12. 9 is the brother of 8, and 11 is a half brother of both and the
 // brother of 10. 12 and 13 are siblings from another family. All were born in group 0.
 fn with_relatives(seed: u64) -> Population {
-  var population = founders(seed)
+  var population = two_groups(seed)
   couples = [(0, 1), (2, 1), (4, 5)]
-  orders = couples.map(((mother, father)) => order(:named(mother), :named(father), 0, 2))
+  orders = couples.map(((mother, father)) => named_order(mother, father, 0, 2))
   _ = population.breed_with_orders([6, 0], [], orders)
   population
 }
@@ -153,7 +135,7 @@ test "only the newest generation is drawn from, by the group of their birth" (se
 test "each of two men is drawn under about half of the seeds" {
   var drawn = Map<Size, Int>()
   for seed in 0..1000 {
-    var population = founders(u64(seed))
+    var population = two_groups(u64(seed))
     _ = population.breed_with_orders([2, 0], [], father_from_abroad)
     drawn.increment(parents_of(population, 8).1)
   }

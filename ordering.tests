@@ -1,45 +1,24 @@
 // Tests families to order, through the calls that a laboratory makes.
 import ./ancestors { Newborns, NotNewest, Population, UnknownPerson }
+import ./helpers { everyone_moves, named_order, parents_of, two_groups }
 import ./src/mixing { MixingRate }
 import ./src/orders { BadOrder, Order, OrderProblem }
-import ./src/pedigree { Parents }
 import ./src/setup { Setup }
-
-fn order(mother: Size, father: Size, group: Size, children: Size) -> Order {
-  Order { mother: :named(mother), father: :named(father), group, children }
-}
-
-fn everyone_moves(from: Size, to: Size) -> MixingRate {
-  MixingRate { from, to, per_million: 1_000_000 }
-}
-
-fn parents_of(population: Population, id: Size) -> (Size, Size) {
-  Parents { mother, father } = population.people()[id].parents else panic("a child has parents")
-  (mother, father)
-}
-
-// The groups are 0 to 3 and 4 to 7, and the even ids are women.
-fn founders(seed: u64, cousin_limit: Size = 1) -> Population {
-  Population.new(Setup {
-    founders: [4, 4],
-    chromosome_lengths: [1000],
-    cousin_limit,
-    seed,
-    crossover_spacing: 200,
-  })
-}
 
 // 8 is a half sister of the siblings 11 and 12. 9 and 10 are siblings, and 13 is an only child.
 fn with_half_siblings(seed: u64) -> Population {
-  var population = founders(seed)
-  _ = population.breed_with_orders([3, 3], [], [order(0, 5, 1, 2), order(0, 1, 0, 1)])
+  var population = two_groups(seed)
+  _ = population.breed_with_orders([3, 3], [], [named_order(0, 5, 1, 2), named_order(0, 1, 0, 1)])
   population
 }
 
 test "ordered children come first in their groups, and random couples have the rest" (seed: u64) {
-  var population = founders(seed)
-  expect population.breed_with_orders([3, 3], [], [order(0, 5, 1, 2), order(0, 1, 0, 1)])
-    == Newborns { all: [8, 9, 10, 11, 12, 13], by_order: [[11, 12], [8]] }
+  var population = two_groups(seed)
+  expect population.breed_with_orders(
+    [3, 3],
+    [],
+    [named_order(0, 5, 1, 2), named_order(0, 1, 0, 1)],
+  ) == Newborns { all: [8, 9, 10, 11, 12, 13], by_order: [[11, 12], [8]] }
   expect [8, 9, 10, 11, 12].map(id => parents_of(population, id))
     == [(0, 1), (2, 3), (2, 3), (0, 5), (0, 5)]
   expect parents_of(population, 13) is (4 | 6, 7)
@@ -52,32 +31,32 @@ test "ordered children come first in their groups, and random couples have the r
 
 test "a bad order is refused with its place and its reason, and changes nothing" (seed: u64) {
   refusals: List<(Order, OrderProblem)> = [
-    (order(0, 15, 0, 1), :unknown_person(15)),
-    (order(0, 9, 0, 1), :not_newest(0)),
-    (order(9, 10, 0, 1), :wrong_sex(9)),
-    (order(8, 9, 2, 1), :unknown_group(2)),
-    (order(8, 9, 0, 0), :no_children),
-    (order(8, 11, 0, 1), :too_close(0)),
-    (order(12, 11, 0, 5), :too_close(5)),
-    (order(8, 9, 0, 2), :too_many(0)),
+    (named_order(0, 15, 0, 1), :unknown_person(15)),
+    (named_order(0, 9, 0, 1), :not_newest(0)),
+    (named_order(9, 10, 0, 1), :wrong_sex(9)),
+    (named_order(8, 9, 2, 1), :unknown_group(2)),
+    (named_order(8, 9, 0, 0), :no_children),
+    (named_order(8, 11, 0, 1), :too_close(0)),
+    (named_order(12, 11, 0, 5), :too_close(5)),
+    (named_order(8, 9, 0, 2), :too_many(0)),
   ]
 
   var refused = with_half_siblings(seed), direct = with_half_siblings(seed)
   for (bad, reason) in refusals {
-    expect refused.breed_with_orders([2, 0], [], [order(10, 11, 0, 1), bad]) fails BadOrder {
+    expect refused.breed_with_orders([2, 0], [], [named_order(10, 11, 0, 1), bad]) fails BadOrder {
       place: 1,
       reason,
     }
   }
 
-  good = [order(10, 11, 0, 1), order(12, 9, 0, 1)]
+  good = [named_order(10, 11, 0, 1), named_order(12, 9, 0, 1)]
   expect refused.breed_with_orders([2, 0], [], good) == direct.breed_with_orders([2, 0], [], good)
   expect refused == direct
 }
 
 test "groups and rates are refused before a bad order, and a missing couple after it" {
-  var population = founders(1)
-  bad = [order(0, 1, 0, 1), order(2, 1, 0, 0)]
+  var population = two_groups(1)
+  bad = [named_order(0, 1, 0, 1), named_order(2, 1, 0, 0)]
   too_high = [everyone_moves(0, 1), everyone_moves(0, 0)]
   expect population.breed_with_orders([3], too_high, bad) fails :wrong_group_count(2, 1)
   expect population.breed_with_orders([3, 0], too_high, bad) fails :rates_too_high(0)
@@ -94,23 +73,23 @@ test "groups and rates are refused before a bad order, and a missing couple afte
 }
 
 test "a group that orders fill needs no random couple, whatever the rates" (seed: u64) {
-  var population = founders(seed)
-  orders = [order(0, 1, 0, 1), order(2, 1, 0, 1)]
+  var population = two_groups(seed)
+  orders = [named_order(0, 1, 0, 1), named_order(2, 1, 0, 1)]
   expect population.breed_with_orders([2, 0], [everyone_moves(0, 1)], orders).all == [8, 9]
   expect parents_of(population, 8) == (0, 1) and parents_of(population, 9) == (2, 1)
   expect population.people()[8..].all(child => child.group == 0)
 }
 
 test "adults whom an order names don't pair at random" (seed: u64) {
-  var population = founders(seed)
-  orders = [order(0, 1, 0, 1), order(2, 1, 0, 1)]
+  var population = two_groups(seed)
+  orders = [named_order(0, 1, 0, 1), named_order(2, 1, 0, 1)]
   expect population.breed_with_orders([3, 0], [], orders) fails :no_couple(0, 0, 1)
   expect population.breed_with_orders([3, 0], [everyone_moves(1, 0)], orders) succeeds
   expect parents_of(population, 10) is (4 | 6, 3 | 5 | 7)
 }
 
 test "with no orders, a seed gives what breed gives" (seed: u64) {
-  var with_none = founders(seed, 0), plain = founders(seed, 0)
+  var with_none = two_groups(seed, 0), plain = two_groups(seed, 0)
   mixing = [MixingRate { from: 0, to: 1, per_million: 200_000 }]
   for _ in 0..3 {
     ids = plain.breed([9, 6], mixing) catch :no_couple(_, women, men) {
@@ -128,7 +107,7 @@ test "with no orders, a seed gives what breed gives" (seed: u64) {
 test "a large generation of half siblings is ordered, and then refused, without delay" {
   var population =
     Population.new(Setup { founders: [100_000], chromosome_lengths: [1], cousin_limit: 1, seed: 1 })
-  orders = List.filled_by(50_000, woman => order(2 * woman, 1, 0, 2))
+  orders = List.filled_by(50_000, woman => named_order(2 * woman, 1, 0, 2))
   expect population.breed_with_orders([100_000], [], orders).by_order[49_999] == [199_998, 199_999]
   expect population.possible_partners(100_000) == []
   expect population.breed([1], []) fails :no_couple(0, 50_000, 50_000)
@@ -144,11 +123,11 @@ test "possible partners are of the other sex and unrelated, in any group" (seed:
 }
 
 test "after a generation with no children, nobody is of the newest one" {
-  var population = founders(1)
+  var population = two_groups(1)
   expect population.possible_partners(7) == [0, 2, 4, 6]
   _ = population.breed([0, 0], [])
   expect population.possible_partners(7) fails NotNewest { id: 7 }
-  expect population.breed_with_orders([1, 0], [], [order(6, 7, 0, 1)]) fails BadOrder {
+  expect population.breed_with_orders([1, 0], [], [named_order(6, 7, 0, 1)]) fails BadOrder {
     place: 0,
     reason: :not_newest(6),
   }
@@ -178,7 +157,7 @@ test "half siblings have one nearest shared ancestor, and siblings have two" (se
 
 test "double first cousins can be ordered, and share all four grandparents" (seed: u64) {
   var population = with_half_siblings(seed)
-  orders = [order(10, 11, 0, 1), order(12, 9, 0, 1)]
+  orders = [named_order(10, 11, 0, 1), named_order(12, 9, 0, 1)]
   expect population.breed_with_orders([2, 0], [], orders).by_order == [[14], [15]]
   expect nearest(population, 14, 15, 2) == [(0, 2, 2), (2, 2, 2), (3, 2, 2), (5, 2, 2)]
   expect nearest(population, 14, 12, 2) == [(0, 2, 1), (5, 2, 1)]
@@ -189,8 +168,8 @@ test "double first cousins can be ordered, and share all four grandparents" (see
 test "a shared ancestor whose child is shared too isn't listed, even with another line to both" {
   // 12 and 13 are half siblings through 8. Their fathers are her brothers, so all descend from 0
   // and 1.
-  var population = founders(1, cousin_limit: 0)
-  _ = population.breed_with_orders([4, 0], [], [order(0, 1, 0, 4)])
-  _ = population.breed_with_orders([2, 0], [], [order(8, 9, 0, 1), order(8, 11, 0, 1)])
+  var population = two_groups(1, cousin_limit: 0)
+  _ = population.breed_with_orders([4, 0], [], [named_order(0, 1, 0, 4)])
+  _ = population.breed_with_orders([2, 0], [], [named_order(8, 9, 0, 1), named_order(8, 11, 0, 1)])
   expect nearest(population, 12, 13, 2) == [(8, 1, 1)]
 }

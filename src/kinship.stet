@@ -1,7 +1,7 @@
 // Answers questions about how people are related.
 import ./pairing { may_pair }
 import ./pedigree {
-  Parents, Person, has_separate_generations, is_parent, is_shared_ancestor, lineage, parents_of,
+  Parents, Person, has_separate_generations, is_parent, is_shared_ancestor, lineage, all_parents,
   shared_lineage, descends,
 }
 
@@ -80,7 +80,7 @@ pub fn nearest_shared(
   }
 
   shared = shared_lineage(people, first, second, generations)
-  ids = shared.difference(parents_of(people, shared)).keys().sorted()
+  ids = shared.difference(all_parents(people, shared)).keys().sorted()
   prove every id: Size {
     ids.has(id) == is_nearest_shared(people, first, second, id, generations)
   }

@@ -1,4 +1,5 @@
 import random
+import ./samples { founder }
 
 fn rate(from: Size, to: Size, per_million: PerMillion) -> MixingRate {
   MixingRate { from, to, per_million }
@@ -46,7 +47,7 @@ test "rates that make no sense are refused, even if nobody is there to move" {
 }
 
 test "adults in an order's couple settle nowhere" {
-  people = List.filled(5, Person { generation: 0, group: 0, sex: :female, parents: none })
+  people = List.filled(5, founder(:female))
   chosen = [0, 4].map(mother => Parents { mother, father: 1 })
   var rng = random.new(1)
   expect settle(people, 0, 2, [], chosen, edit rng) == [[2, 3], []]

@@ -1,20 +1,14 @@
-import ./pedigree { Sex }
-
-fn founder(sex: Sex) -> Person { Person { generation: 0, group: 0, sex, parents: none } }
-
-fn child(sex: Sex, mother: Size, father: Size) -> Person {
-  Person { generation: 1, group: 0, sex, parents: Parents { mother, father } }
-}
+import ./samples { child, founder }
 
 const family: List<Person> = [
   founder(:female),
   founder(:male),
   founder(:female),
   founder(:male),
-  child(:female, 2, 1),
-  child(:male, 2, 1),  // 5 is the brother of 4.
-  child(:male, 0, 1),  // 6 is her half brother.
-  child(:male, 0, 3),  // 7 is no relative of hers.
+  child(1, :female, 2, 1),
+  child(1, :male, 2, 1),  // 5 is the brother of 4.
+  child(1, :male, 0, 1),  // 6 is her half brother.
+  child(1, :male, 0, 3),  // 7 is no relative of hers.
 ]
 
 // Checks one order for two groups, which are to have 3 children and none.

@@ -1,11 +1,6 @@
 import random
 import ./plain { share_ancestor }
-
-fn founder(sex: Sex) -> Person { Person { generation: 0, group: 0, sex, parents: none } }
-
-fn child(generation: Size, sex: Sex, mother: Size, father: Size) -> Person {
-  Person { generation, group: 0, sex, parents: Parents { mother, father } }
-}
+import ./samples { Few, child, founder }
 
 const family: List<Person> = [
   founder(:female),
@@ -38,7 +33,6 @@ test can_pair {
   0, 2, 0  => false
 }
 
-type Few = Int where 0 <= it <= 3
 data Birth { sex: Sex, mother: Few, father: Few }
 
 test "nobody has two partners, or a related one, or is left single needlessly" (

@@ -113,7 +113,7 @@ pub fn lineage(people: [Person], person: Size, generations: Size) -> Set<Size> {
     found.add_all(level)
     if left == 0 { break }
 
-    above = parents_of(people, level)
+    above = all_parents(people, level)
     prove every id: Size {
       any_descends(people, level, id, left)
         == (level.has(id) or any_descends(people, above, id, left - 1))
@@ -140,7 +140,8 @@ pub fn shared_lineage(people: [Person], a: Size, b: Size, generations: Size) -> 
   lineage(people, a, generations).intersection(lineage(people, b, generations))
 }
 
-pub fn parents_of(people: [Person], children: Set<Size>) -> Set<Size> {
+// Returns everyone who is a parent of one of these people.
+pub fn all_parents(people: [Person], children: Set<Size>) -> Set<Size> {
   proved require every child in children { child < people.size }
   claim never panics
   claim every id: Size {

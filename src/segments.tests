@@ -1,8 +1,5 @@
 import ./plain { Label, spell_out, to_segments }
-
-fn segment(start: Size, end: Size, founder: Size) -> Segment {
-  Segment { start, end, origin: Origin { founder, side: :maternal } }
-}
+import ./samples { segment }
 
 test "with no crossover, the first copy is passed on whole" {
   first = [segment(0, 4, 1), segment(4, 10, 2)]

@@ -1,8 +1,5 @@
 import ./plain { Label, to_segments }
-
-fn segment(start: Size, end: Size, founder: Size, side: Side = :maternal) -> Segment {
-  Segment { start, end, origin: Origin { founder, side } }
-}
+import ./samples { segment }
 
 test "only the overlap of two segments with the same origin is shared" {
   first = [segment(0, 6, 1), segment(6, 10, 2)]
