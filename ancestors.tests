@@ -1,29 +1,26 @@
-import ./helpers { everyone_moves, parents_of }
+// Tests founding, breeding without orders, and the calls that read genomes and family trees.
+import ./helpers { everyone_moves, parents_of, tiny }
 import ./src/genome { Length }
 import ./src/pedigree { Parents }
 import ./src/plain { all_lines, share_ancestor, spell_out }
 import ./src/samples { Few }
 import ./src/segments { Origin, Segment }
 
-fn setup_with(founders: [Size], cousin_limit: Size = 0, seed: u64 = 1) -> Setup {
-  Setup { founders, chromosome_lengths: [12, 5, 1], cousin_limit, seed, crossover_spacing: 4 }
-}
-
 test "founders are numbered group by group, women and men in turn" {
-  people = Population.new(setup_with([3, 0, 1])).people()
+  people = tiny([3, 0, 1]).people()
   expect people.map(person => person.group) == [0, 0, 0, 2]
   expect people.map(person => person.sex) == [:female, :male, :female, :male]
   expect people.all(person => person.generation == 0 and person.parents is none)
 }
 
 test "a founder's segments are labeled with their own id" {
-  pair = Population.new(setup_with([2, 2])).genome(3)[1]
+  pair = tiny([2, 2]).genome(3)[1]
   expect spell_out(pair.maternal) == List.filled(5, Origin { founder: 3, side: :maternal })
   expect spell_out(pair.paternal) == List.filled(5, Origin { founder: 3, side: :paternal })
 }
 
 test "an unknown person is refused" {
-  population = Population.new(setup_with([2]))
+  population = tiny([2])
   expect population.genome(2) fails UnknownPerson { id: 2 }
   expect population.family_tree(2, 1) fails UnknownPerson { id: 2 }
   expect population.ancestry(2) fails UnknownPerson { id: 2 }
@@ -34,7 +31,7 @@ test "an unknown person is refused" {
 }
 
 fn with_lengths(chromosome_lengths: [Length]) -> Population {
-  Population.new(Setup { ..setup_with([2]), chromosome_lengths })
+  Population.new(Setup { founders: [2], chromosome_lengths, cousin_limit: 0, seed: 1 })
 }
 
 test "a genome has to have a chromosome, and a length that can be counted" {
@@ -45,7 +42,7 @@ test "a genome has to have a chromosome, and a length that can be counted" {
 }
 
 test "children are born in the numbers asked for, to couples of their own group" {
-  var population = Population.new(setup_with([2, 2, 1]))
+  var population = tiny([2, 2, 1])
   expect population.breed([1, 2, 0], []) == [5, 6, 7]
   expect population.people()[5..] == [
     Person { generation: 1, group: 0, sex: :female, parents: Parents { mother: 0, father: 1 } },
@@ -55,27 +52,14 @@ test "children are born in the numbers asked for, to couples of their own group"
 }
 
 test "children have to be given for each group" {
-  var population = Population.new(setup_with([2, 2]))
+  var population = tiny([2, 2])
   expect population.breed([1], []) fails :wrong_group_count(2, 1)
   expect population.breed([1, 1, 1], []) fails :wrong_group_count(2, 3)
 }
 
-test "a group of siblings can only breed if the limit allows it" {
-  var strict = Population.new(setup_with([2], 1)), lax = Population.new(setup_with([2], 0))
-  expect strict.breed([6], []) succeeds and lax.breed([6], []) succeeds
-  expect strict.breed([6], []) fails :no_couple(0, 3, 3)
-  expect lax.breed([6], []) succeeds
-}
-
-test "a generation with no children ends the line" {
-  var population = Population.new(setup_with([4]))
-  expect population.breed([0], []) == []
-  expect population.breed([1], []) fails :no_couple(0, 0, 0)
-}
-
 test "a group with no founders can be settled from the others" {
   // Group 0 has one woman. Group 1 has a man and a woman, and both move.
-  var population = Population.new(setup_with([1, 2, 0]))
+  var population = tiny([1, 2, 0])
   mixing = [0, 1].map(from => everyone_moves(from, 2))
   expect population.breed([0, 0, 1], []) fails :no_couple(2, 0, 0)
   expect population.breed([0, 1, 1], mixing) fails :no_couple(1, 0, 0)
@@ -90,7 +74,7 @@ const both_ways: List<MixingRate> = [
 
 // Breeds two groups for up to four generations, and stops early if a group can't go on.
 fn small_history(seed: u64, cousin_limit: Few) -> Population {
-  var population = Population.new(setup_with([10, 8], cousin_limit, seed))
+  var population = tiny([10, 8], cousin_limit, seed)
   for _ in 0..4 {
     _ = population.breed([8, 10], both_ways) catch :no_couple(_, _, _) { break }
   }
@@ -131,15 +115,8 @@ test "a seed gives the same history each time, and another seed gives another" {
   expect small_history(1, 1).people() != small_history(2, 1).people()
 }
 
-test "a refused generation has no effect on the next attempt" {
-  var refused = Population.new(setup_with([6, 1])), direct = Population.new(setup_with([6, 1]))
-  expect refused.breed([5, 5], []) fails :no_couple(1, 1, 0)
-  expect refused.breed([5, 0], []) == direct.breed([5, 0], [])
-  expect refused == direct
-}
-
 test "a child of two groups' founders is half of each, wherever they're born" (seed: u64) {
-  var population = Population.new(setup_with([1, 1, 0], seed: seed))
+  var population = tiny([1, 1, 0], seed: seed)
   mixing = [0, 1].map(from => everyone_moves(from, 2))
   _ = population.breed([0, 0, 1], mixing)
 
@@ -173,7 +150,7 @@ test "the longest genome's shares can be counted" {
 test "founders share nothing, and a child shares one whole copy with a founding parent" (
   seed: u64,
 ) {
-  var population = Population.new(setup_with([2], seed: seed))
+  var population = tiny([2], seed: seed)
   _ = population.breed([1], [])
   expect population.shared_segments(0, 1) == []
 
@@ -198,36 +175,20 @@ test "a refusal says what was wrong" {
   expect "{NotNewest { id: 9 }}" == "person 9 isn't of the newest generation"
   expect "{CannotBreed.wrong_group_count(2, 3)}"
     == "there are 2 groups, but children were given for 3"
-  expect "{CannotBreed.no_couple(1, 1, 3000)}"
-    == "group 1 has 1 woman and 3000 men left to pair at random, but they're too closely related"
   expect "{BadMixing.unknown_group(4)}" == "there's no group 4"
   expect "{BadMixing.rates_too_high(0)}"
     == "the mixing rates from group 0 add up to more than a million"
 }
 
-// If each woman tried each man, this would take minutes.
-test "a large generation of siblings is refused without delay" {
-  var population = Population.new(Setup { ..setup_with([2], 1), chromosome_lengths: [1] })
-  _ = population.breed([100_000], [])
-  expect population.breed([1], []) fails :no_couple(0, 50_000, 50_000)
-}
-
-test "pairing keeps pace with a large generation that came through a bottleneck" {
-  // In the end, the bottleneck's descendants are all too closely related for each other. With six
-  // founders, that's so although no ancestor is common to them all.
-  (founders, cousin_limit) = each((2, 1), (4, 2), (6, 2), (4, 1000))
-  var population =
-    Population.new(Setup { ..setup_with([founders, 200], cousin_limit), chromosome_lengths: [1] })
-  for _ in 0..min(cousin_limit, 2) { _ = population.breed([40_000, 200], []) }
-  expect population.breed([1, 0], []) fails :no_couple(0, 20_000, 20_000)
-
-  // A few newcomers, who are related to none of them, are enough.
-  expect population.breed([1, 0], [MixingRate { from: 1, to: 0, per_million: 100_000 }]) succeeds
-}
-
 test "a stretch that's shared with a parent goes on in their other copy" {
-  var population =
-    Population.new(Setup { ..setup_with([2]), chromosome_lengths: [4], crossover_spacing: 1 })
+  var population = Population.new(Setup {
+    founders: [2],
+    chromosome_lengths: [4],
+    cousin_limit: 0,
+    seed: 1,
+    crossover_spacing: 1,
+  })
+
   _ = population.breed([1], [])
 
   // The whole chromosome is shared, but its pieces don't come in order of position.

@@ -10,6 +10,17 @@ pub fn founded(founders: [Size], cousin_limit: Size = 1, seed: u64 = 1) -> Popul
   Population.new(Setup { founders, chromosome_lengths: [1000], cousin_limit, seed })
 }
 
+// Returns founders with so few positions that a test can look at each, and with many crossovers.
+pub fn tiny(founders: [Size], cousin_limit: Size = 0, seed: u64 = 1) -> Population {
+  Population.new(Setup {
+    founders,
+    chromosome_lengths: [12, 5, 1],
+    cousin_limit,
+    seed,
+    crossover_spacing: 4,
+  })
+}
+
 // The groups are 0 to 3 and 4 to 7, and the even ids are women. A copy gets about five crossovers.
 pub fn two_groups(seed: u64, cousin_limit: Size = 1) -> Population {
   Population.new(Setup {
@@ -19,6 +30,13 @@ pub fn two_groups(seed: u64, cousin_limit: Size = 1) -> Population {
     seed,
     crossover_spacing: 200,
   })
+}
+
+// 8 is a half sister of the siblings 11 and 12. 9 and 10 are siblings, and 13 is an only child.
+pub fn with_half_siblings(seed: u64) -> Population {
+  var population = two_groups(seed)
+  _ = population.breed_with_orders([3, 3], [], [named_order(0, 5, 1, 2), named_order(0, 1, 0, 1)])
+  population
 }
 
 pub fn order(mother: Parent, father: Parent, group: Size, children: Size) -> Order {

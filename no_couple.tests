@@ -1,6 +1,6 @@
-// Tests that a refusal for want of a couple gives a reason that's true.
+// Tests refusals for want of a couple: when they come, and that their reasons are true.
 import ./ancestors { Population }
-import ./helpers { everyone_moves, founded, named_order, order }
+import ./helpers { everyone_moves, founded, named_order, order, tiny }
 import ./src/births { CannotBreed }
 import ./src/mixing { MixingRate }
 import ./src/orders { Order }
@@ -56,6 +56,31 @@ test "siblings are too closely related" {
   expect why == :no_couple(0, 2, 2)
   expect message(why)
     == "group 0 has 2 women and 2 men left to pair at random, but they're too closely related"
+}
+
+test "the message gives large numbers in full" {
+  expect "{CannotBreed.no_couple(1, 1, 3000)}"
+    == "group 1 has 1 woman and 3000 men left to pair at random, but they're too closely related"
+}
+
+test "a group of siblings can only breed if the limit allows it" {
+  var strict = tiny([2], 1), lax = tiny([2], 0)
+  expect strict.breed([6], []) succeeds and lax.breed([6], []) succeeds
+  expect strict.breed([6], []) fails :no_couple(0, 3, 3)
+  expect lax.breed([6], []) succeeds
+}
+
+test "a generation with no children ends the line" {
+  var population = tiny([4])
+  expect population.breed([0], []) == []
+  expect population.breed([1], []) fails :no_couple(0, 0, 0)
+}
+
+test "a refused generation has no effect on the next attempt" {
+  var refused = tiny([6, 1]), direct = tiny([6, 1])
+  expect refused.breed([5, 5], []) fails :no_couple(1, 1, 0)
+  expect refused.breed([5, 0], []) == direct.breed([5, 0], [])
+  expect refused == direct
 }
 
 type FamilySize = Int where 0 <= it <= 5

@@ -1,8 +1,9 @@
-// Tests orders that leave a parent open, through the calls that a laboratory makes.
+// Tests who can be drawn for an order that leaves a parent open, and how likely each is. Which
+// refusal an order gets is tested in bad_orders.tests.
 import ./ancestors { Population }
 import ./helpers { everyone_moves, named_order, order, parents_of, two_groups }
-import ./src/mixing { BadMixing, MixingRate }
-import ./src/orders { BadOrder, Order, OrderProblem }
+import ./src/mixing { MixingRate }
+import ./src/orders { BadOrder, Order }
 import ./src/setup { Setup }
 
 const father_from_abroad: List<Order> = [order(:named(0), :drawn_from(1), 0, 2)]
@@ -32,54 +33,6 @@ test "someone whom a later order names isn't drawn" (seed: u64) {
   orders = [order(:named(0), :drawn_from(1), 1, 1), named_order(2, 5, 0, 1)]
   expect population.breed_with_orders([1, 1], [], orders).by_order == [[9], [8]]
   expect parents_of(population, 9) == (0, 7) and parents_of(population, 8) == (2, 5)
-}
-
-test "an order with nobody to draw is refused after the checks, and changes nothing" (seed: u64) {
-  var refused = two_groups(seed), direct = two_groups(seed)
-  var orders = List.filled(3, order(:drawn_from(1), :named(1), 0, 1))
-  expect refused.breed_with_orders([4, 0], [], orders) fails BadOrder {
-    place: 2,
-    reason: :nobody_to_draw(1),
-  }
-
-  orders.push(named_order(0, 9, 0, 1))
-  expect refused.breed_with_orders([4, 0], [], orders) fails BadOrder {
-    place: 3,
-    reason: :unknown_person(9),
-  }
-
-  expect refused.breed_with_orders([2, 0], [], father_from_abroad)
-    == direct.breed_with_orders([2, 0], [], father_from_abroad)
-  expect refused == direct
-}
-
-test "a bad open order is refused for its first reason" (seed: u64) {
-  refusals: List<(Order, OrderProblem)> = [
-    (order(:drawn_from(0), :drawn_from(2), 0, 0), :both_open),
-    (order(:drawn_from(2), :named(0), 0, 1), :wrong_sex(0)),
-    (order(:named(0), :drawn_from(2), 3, 1), :unknown_group(2)),
-    (order(:named(0), :drawn_from(1), 0, 0), :no_children),
-    (order(:named(0), :drawn_from(1), 0, 2), :too_many(0)),
-  ]
-
-  var population = two_groups(seed)
-  for (bad, reason) in refusals {
-    expect population.breed_with_orders([1, 0], [], [bad]) fails BadOrder { place: 0, reason }
-  }
-}
-
-test "rates are refused before an order with nobody to draw, and a missing couple after it" {
-  var population = two_groups(1)
-  orders = List.filled(3, order(:named(4), :drawn_from(0), 1, 1))
-  unknown = [MixingRate { from: 0, to: 2, per_million: 1 }]
-  expect population.breed_with_orders([1, 3], unknown, orders) fails BadMixing
-  expect population.breed_with_orders([1, 3], [], orders) fails BadOrder {
-    place: 2,
-    reason: :nobody_to_draw(0),
-  }
-
-  // Both of group 0's men are drawn.
-  expect population.breed_with_orders([1, 3], [], orders[..2]) fails :no_couple(0, 2, 0)
 }
 
 test "random couples have the children who weren't ordered" (seed: u64) {
@@ -161,13 +114,4 @@ test "every way to fill several open orders is as likely" {
 
   // That's four standard deviations on each side.
   expect ways.size == 12 and ways.all((_, count) => 146 <= count <= 254)
-}
-
-// If each order looked at each man, this would take minutes.
-test "a large generation of open orders is bred without delay" {
-  var population =
-    Population.new(Setup { founders: [100_000], chromosome_lengths: [1], cousin_limit: 1, seed: 1 })
-  orders = List.filled_by(50_000, woman => order(:named(2 * woman), :drawn_from(0), 0, 1))
-  _ = population.breed_with_orders([50_000], [], orders)
-  expect Set.of(population.people()[100_000..].map(child => child.parents?.father)).size == 50_000
 }

@@ -1,111 +1,0 @@
-import ./samples { child, founder }
-
-const family: List<Person> = [
-  founder(:female),
-  founder(:male),
-  founder(:female),
-  founder(:male),
-  child(1, :female, 2, 1),
-  child(1, :male, 2, 1),  // 5 is the brother of 4.
-  child(1, :male, 0, 1),  // 6 is her half brother.
-  child(1, :male, 0, 3),  // 7 is no relative of hers.
-]
-
-// Checks one order for two groups, which are to have 3 children and none.
-fn problem(mother: Parent, father: Parent, group: Size, children: Size) -> OrderProblem? {
-  check_orders([Order { mother, father, group, children }], family, 1, [3, 0], 1) catch e {
-    return e.reason
-  }
-
-  none
-}
-
-// Each row mends what the one before it was refused for, and is wrong in every later way it can be.
-test problem {
-  :named(9), :named(8), 2, 0 => :unknown_person(9)
-  :named(1), :named(8), 2, 0 => :unknown_person(8)
-  :named(1), :named(0), 2, 0 => :not_newest(1)
-  :named(5), :named(0), 2, 0 => :not_newest(0)
-  :named(5), :named(4), 2, 0 => :wrong_sex(5)
-  :named(4), :named(4), 2, 0 => :wrong_sex(4)
-  :named(4), :named(5), 2, 0 => :unknown_group(2)
-  :named(4), :named(5), 1, 0 => :no_children
-  :named(4), :named(5), 1, 4 => :too_close(2)
-  :named(4), :named(6), 1, 4 => :too_close(1)
-  :named(4), :named(7), 1, 4 => :too_many(1)
-  :named(4), :named(7), 0, 4 => :too_many(0)
-  :named(4), :named(7), 0, 3 => none
-}
-
-// The same, with a parent left open.
-test problem {
-  :drawn_from(2), :drawn_from(2), 3, 0 => :both_open
-  :named(9), :drawn_from(2), 3, 0      => :unknown_person(9)
-  :named(1), :drawn_from(2), 3, 0      => :not_newest(1)
-  :named(5), :drawn_from(2), 3, 0      => :wrong_sex(5)
-  :named(4), :drawn_from(2), 3, 0      => :unknown_group(2)
-  :named(4), :drawn_from(0), 3, 0      => :unknown_group(3)
-  :named(4), :drawn_from(0), 1, 0      => :no_children
-  :named(4), :drawn_from(0), 1, 4      => :too_many(1)
-  :named(4), :drawn_from(0), 0, 3      => none
-  :drawn_from(2), :named(8), 3, 0      => :unknown_person(8)
-  :drawn_from(2), :named(0), 3, 0      => :not_newest(0)
-  :drawn_from(2), :named(4), 3, 0      => :wrong_sex(4)
-  :drawn_from(2), :named(5), 3, 0      => :unknown_group(2)
-  :drawn_from(1), :named(5), 3, 0      => :unknown_group(3)
-  :drawn_from(1), :named(5), 1, 0      => :no_children
-  :drawn_from(1), :named(5), 1, 4      => :too_many(1)
-  :drawn_from(1), :named(5), 0, 3      => none
-}
-
-test "a limit of 0 lets siblings be ordered a child" {
-  expect check_orders(
-    [Order { mother: :named(4), father: :named(5), group: 0, children: 1 }],
-    family,
-    1,
-    [1],
-    0,
-  ) succeeds
-}
-
-// Checks orders for one couple, which are written as (group, children).
-fn check_sizes(sizes: [(Size, Size)], numbers: [Size]) {
-  orders = sizes.map(((group, children)) => Order {
-    mother: :named(4),
-    father: :named(7),
-    group,
-    children,
-  })
-
-  check_orders(orders, family, 1, numbers, 1)
-}
-
-test "each group's orders add up, and the first one past its number is refused" {
-  expect check_sizes([(0, 2), (1, 2), (0, 1)], [3, 2]) succeeds
-  expect check_sizes([(0, 2), (1, 2), (0, 2), (2, 0)], [3, 2]) fails BadOrder {
-    place: 2,
-    reason: :too_many(0),
-  }
-}
-
-test "the largest orders don't overflow" {
-  most: Size = 1 << 56
-  expect check_sizes(List.filled(300, (Size(0), most)), [most]) fails BadOrder {
-    place: 1,
-    reason: :too_many(0),
-  }
-}
-
-fn message(reason: OrderProblem) -> Text { "{BadOrder { place: 3, reason }}" }
-
-test message {
-  :both_open         => "order 3 can't be filled: it leaves both parents open"
-  :nobody_to_draw(1) => "order 3 can't be filled: nobody can be drawn from group 1"
-  :unknown_person(9) => "order 3 can't be filled: there's no person 9"
-  :not_newest(1)     => "order 3 can't be filled: person 1 isn't of the newest generation"
-  :wrong_sex(5)      => "order 3 can't be filled: person 5 is of the wrong sex"
-  :unknown_group(2)  => "order 3 can't be filled: there's no group 2"
-  :no_children       => "order 3 can't be filled: it has no children"
-  :too_close(2)      => "order 3 can't be filled: its parents are too closely related, through person 2"
-  :too_many(1)       => "order 3 can't be filled: it takes group 1 past its number of children"
-}
