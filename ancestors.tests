@@ -1,10 +1,10 @@
 // Tests founding, breeding without orders, and the calls that read genomes and family trees.
-import ./helpers { everyone_moves, parents_of, tiny }
+import ./helpers { everyone_moves, founded, parents_of, tiny }
 import ./src/genome { Length }
 import ./src/pedigree { Parents }
 import ./src/plain { all_lines, share_ancestor, spell_out }
-import ./src/samples { Few }
-import ./src/segments { Origin, Segment }
+import ./src/samples { Few, segment }
+import ./src/segments { Origin, Segment, Side }
 
 test "founders are numbered group by group, women and men in turn" {
   people = tiny([3, 0, 1]).people()
@@ -41,6 +41,14 @@ test "a genome has to have a chromosome, and a length that can be counted" {
   expect with_lengths(List.filled(300, 1 << 56)) fails :genome_too_long
 }
 
+test "a setup may have no groups" {
+  var population = founded([])
+  expect population.people() == []
+  expect population.breed([], []) == []
+  expect population.breed([1], []) fails :wrong_group_count(0, 1)
+  expect population.genome(0) fails UnknownPerson { id: 0 }
+}
+
 test "children are born in the numbers asked for, to couples of their own group" {
   var population = tiny([2, 2, 1])
   expect population.breed([1, 2, 0], []) == [5, 6, 7]
@@ -65,6 +73,21 @@ test "a group with no founders can be settled from the others" {
   expect population.breed([0, 1, 1], mixing) fails :no_couple(1, 0, 0)
   expect population.breed([0, 0, 1], mixing) == [3]
   expect population.people()[3] is Person { group: 2, parents: some(Parents { father: 1, .. }), .. }
+}
+
+test "rates that name the same two groups add up" (seed: u64) {
+  var population = founded([2, 0], seed: seed)
+  half = MixingRate { from: 0, to: 1, per_million: 500_000 }
+  expect population.breed([0, 1], [half, half]) == [2]
+  expect population.people()[2].group == 1 and parents_of(population, 2) == (0, 1)
+  expect population.ancestry(2).map(share => share.positions) == [2000, 0]
+}
+
+test "a rate from a group to itself means staying, and counts toward the million" {
+  var population = founded([2, 0])
+  leaving = MixingRate { from: 0, to: 1, per_million: 1 }
+  expect population.breed([1, 0], [everyone_moves(0, 0), leaving]) fails :rates_too_high(0)
+  expect population.breed([1, 0], [everyone_moves(0, 0)]) == [2]
 }
 
 const both_ways: List<MixingRate> = [
@@ -159,6 +182,16 @@ test "founders share nothing, and a child shares one whole copy with a founding 
   expect with_father.sum(item => item.segment.end - item.segment.start) == 18
 }
 
+test "a founder shares each copy with that same copy, and nothing else" {
+  expect founded([2]).shared_segments(1, 1)
+    == [Side.maternal, :paternal].map(side => SharedSegment {
+      chromosome: 0,
+      first_side: side,
+      second_side: side,
+      segment: segment(0, 1000, 1, side),
+    })
+}
+
 test "a family tree has each ancestor once, in order" (seed: u64, generations: Few) {
   population = small_history(seed, 0)
   people = population.people()
@@ -175,6 +208,7 @@ test "a refusal says what was wrong" {
   expect "{NotNewest { id: 9 }}" == "person 9 isn't of the newest generation"
   expect "{CannotBreed.wrong_group_count(2, 3)}"
     == "there are 2 groups, but children were given for 3"
+  expect "{BadSetup.genome_too_long}" == "the chromosomes have more than 2^55 positions in all"
   expect "{BadMixing.unknown_group(4)}" == "there's no group 4"
   expect "{BadMixing.rates_too_high(0)}"
     == "the mixing rates from group 0 add up to more than a million"

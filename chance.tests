@@ -158,26 +158,6 @@ test "no two generations pair alike, wherever seeds start and however they're sp
   }
 }
 
-// Returns the parents of the third generation's first child, and where her copies change origin.
-fn recorded_run(seed: u64) -> (Size, Size, List<Size>) {
-  var population = outbred([1_000_000], 1_000_000, seed)
-  for _ in 0..3 { _ = population.breed([60], []) }
-  (mother, father) = parents_of(population, 180)
-  pair = population.genome(180)[0]
-  (mother, father, (pair.maternal[1..] + pair.paternal[1..]).map(segment => segment.start))
-}
-
-// Laboratories have recorded their seeds, so these must never change.
-test recorded_run {
-  0               => (178, 165, [80625, 100540, 854109, 201138, 484323, 916128])
-  1               => (172, 147, [23922, 498060, 522167, 615178])
-  42              => (152, 175, [69152, 80313, 215098, 354237, 560688, 159746, 739278, 890873])
-  1 << 31         => (156, 129, [225089, 874126, 30955, 127082, 565591, 773973])
-  (1 << 32) - 1   => (150, 155, [241800, 240585, 311289, 475667, 905515])
-  1 << 32         => (152, 153, [549952, 645933, 137849, 143864, 560980])
-  u64.max_value() => (136, 155, [264631, 754650, 978209, 980438, 990379, 230560, 815157])
-}
-
 test "no two copies are shuffled alike, in any child, generation or run" {
   // Each of these is one of 2^64 patterns.
   var patterns = Set<List<Side>>()

@@ -1,6 +1,6 @@
 // Tests the calls that say how people are related: possible partners and nearest shared ancestors.
 import ./ancestors { NotNewest, Population, UnknownPerson }
-import ./helpers { named_order, two_groups, with_half_siblings }
+import ./helpers { founded, named_order, order, parents_of, two_groups, with_half_siblings }
 import ./src/orders { BadOrder }
 
 test "possible partners are of the other sex and unrelated, in any group" (seed: u64) {
@@ -62,4 +62,43 @@ test "a shared ancestor whose child is shared too isn't listed, even with anothe
   _ = population.breed_with_orders([4, 0], [], [named_order(0, 1, 0, 4)])
   _ = population.breed_with_orders([2, 0], [], [named_order(8, 9, 0, 1), named_order(8, 11, 0, 1)])
   expect nearest(population, 12, 13, 2) == [(8, 1, 1)]
+}
+
+// The newest generation is 12 and 13, whose parents 8 and 9 are half siblings through 1.
+fn half_first_cousins(cousin_limit: Size) -> Population {
+  var population = founded([8], cousin_limit)
+  generations: List<List<(Size, Size)>> = [[(0, 1), (2, 1), (4, 5), (6, 7)], [(8, 11), (10, 9)]]
+  for couples in generations {
+    orders = couples.map(((mother, father)) => named_order(mother, father, 0, 1))
+    _ = population.breed_with_orders([orders.size], [], orders)
+  }
+
+  population
+}
+
+test "a limit of 2 keeps half first cousins apart, whether they're named, drawn or left to pair" {
+  var population = half_first_cousins(2)
+  expect nearest(population, 12, 13, 2) == [(1, 2, 2)]
+  expect population.possible_partners(12) == []
+
+  (named, open) = (named_order(12, 13, 0, 1), order(:named(12), :drawn_from(0), 0, 1))
+  expect population.breed_with_orders([1], [], [named]) fails BadOrder {
+    place: 0,
+    reason: :too_close(1),
+  }
+
+  expect population.breed_with_orders([1], [], [open]) fails BadOrder {
+    place: 0,
+    reason: :nobody_to_draw(0),
+  }
+
+  expect population.breed([1], []) fails :no_couple(0, 1, 1)
+}
+
+test "a limit of 1 lets half first cousins pair" {
+  var population = half_first_cousins(1)
+  expect population.possible_partners(12) == [13]
+  expect population.breed_with_orders([1], [], [order(:named(12), :drawn_from(0), 0, 1)]).all
+    == [14]
+  expect parents_of(population, 14) == (12, 13)
 }

@@ -1,6 +1,6 @@
 // Tests refusals for want of a couple: when they come, and that their reasons are true.
 import ./ancestors { Population }
-import ./helpers { everyone_moves, founded, named_order, order, tiny }
+import ./helpers { everyone_moves, founded, named_order, order, parents_of, tiny }
 import ./src/births { CannotBreed }
 import ./src/mixing { MixingRate }
 import ./src/orders { Order }
@@ -47,6 +47,14 @@ test "a group may have had nobody" {
   expect why == :no_couple(1, 0, 0)
   expect message(why)
     == "group 1 has no woman and no man left to pair at random (0 women and 0 men)"
+}
+
+test "of several groups with no couple, the first is named" {
+  var population = founded([1, 1, 2])
+  expect population.breed([1, 1, 1], []) fails :no_couple(0, 1, 0)
+  expect population.breed([0, 1, 1], []) fails :no_couple(1, 0, 1)
+  expect population.breed([0, 0, 1], []) == [4]
+  expect parents_of(population, 4) == (2, 3)
 }
 
 test "siblings are too closely related" {
