@@ -11,15 +11,15 @@ import ./src/mixing {
   BadMixing, MixingRate, are_valid_rates, check_rates, is_settlement, may_settle, settle,
 }
 import ./src/orders {
-  BadOrder, Order, are_ids_of, are_valid_orders, is_chosen, is_first_bad_order, check_orders,
-  has_no_unordered_half_siblings, ids_by_order, may_order,
+  BadOrder, Order, are_ids_of, are_valid_orders, check_orders, has_no_unordered_half_siblings,
+  ids_by_order, is_chosen, is_first_bad_order, may_order,
 }
 import ./src/padded { Padded }
-import ./src/pairing {
-  births_keep_limit, has_couple, has_native_couple, has_no_half_siblings, keeps_limit,
-}
 import ./src/pedigree {
   Parents, Person, descends, founders_of, has_separate_generations, is_generation, lineage,
+}
+import ./src/relatives {
+  births_keep_limit, has_couple, has_native_couple, has_no_half_siblings, keeps_limit,
 }
 import ./src/seeds { numbers_for }
 import ./src/setup { BadSetup, Setup }

@@ -5,8 +5,9 @@ import ./orders {
   Order, are_ids_of, has_no_unordered_half_siblings, has_turn, is_chosen, is_ordered_turn,
   ordered_in, parents_by_group, share_only_named,
 }
-import ./pairing { are_same_or_apart, has_couple, may_pair, pair_up }
+import ./pairing { pair_up }
 import ./pedigree { Parents, Person, has_separate_generations, is_generation, sex_by_birth_order }
+import ./relatives { are_same_or_apart, has_couple, may_pair }
 
 // Why a generation wasn't bred.
 pub type CannotBreed =

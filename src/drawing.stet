@@ -1,8 +1,9 @@
 // Draws the parents whom orders leave open.
 import random { Rng }
 import ./orders { BadOrder, Order, Parent, is_chosen, is_named, named_adults, share_only_named }
-import ./pairing { Single, is_single, may_pair }
 import ./pedigree { Parents, Person, Sex, has_separate_generations, lineage }
+import ./relatives { may_pair }
+import ./singles { Single, is_single }
 
 // These are the couples of the first orders, and each was possible after the ones before it.
 pub spec fn are_chosen(

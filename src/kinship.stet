@@ -1,9 +1,9 @@
 // Answers questions about how people are related.
-import ./pairing { may_pair }
 import ./pedigree {
-  Parents, Person, has_separate_generations, is_parent, is_shared_ancestor, lineage, all_parents,
-  shared_lineage, descends,
+  Parents, Person, all_parents, descends, has_separate_generations, is_parent, is_shared_ancestor,
+  lineage, shared_lineage,
 }
+import ./relatives { may_pair }
 
 // Returns everyone from `first_adult` on who may pair with this person, in order of id.
 pub fn partners_of(

@@ -1,9 +1,9 @@
 // Families that a laboratory asks for by name.
-import ./pairing { are_same_or_apart, may_pair }
 import ./pedigree {
   Parents, Person, Sex, has_separate_generations, is_of_generation, is_shared_ancestor,
   shared_lineage,
 }
+import ./relatives { are_same_or_apart, may_pair }
 
 // An order's mother or father.
 pub type Parent =

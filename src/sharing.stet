@@ -1,6 +1,6 @@
 // The segments that two people inherited in common, which are said to be identical by descent.
 import ./genome { ChromosomePair, Length, is_complete }
-import ./segments { Origin, Segment, Side, covers, origin_at, origin_inside }
+import ./segments { Segment, Side, covers, origin_at, origin_inside }
 
 // A stretch where a copy of the first person's and a copy of the second's have the same origin.
 pub data SharedSegment {
