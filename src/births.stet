@@ -132,6 +132,8 @@ pub fn plan_births(
   ordered = parents_by_group(orders, chosen, children.size)
   var births = List<Person>()
   for group, count in children {
+    // A group is paired even if it needs no random couple. Pairing uses random numbers, so skipping
+    // it would change what recorded seeds give.
     couples = pair_up(people, adults_by_group[group], cousin_limit, edit rng)
     for index in 0..count {
       invariant births.size == children[..group].sum() + index

@@ -123,6 +123,8 @@ pub fn settle(
 
     if taken.has(adult) { continue }
 
+    // A number is drawn even for an adult whom no rate can move. Skipping it would shift all the
+    // later ones, and so change what recorded seeds give.
     home = people[adult].group
     group = destination(rates_from[home], rng.below(million)) else home
     settled[group].push(adult)

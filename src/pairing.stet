@@ -1,5 +1,6 @@
 // Pairs adults at random, but never with a close relative.
 import random { Rng }
+import ./dead_ends { DeadEnds, each_has_one_of }
 import ./pedigree { Parents, Person, Sex, are_unrelated, has_separate_generations, lineage }
 import ./relatives { has_couple, may_pair }
 import ./singles { Single, is_single }
@@ -32,16 +33,9 @@ pub fn pair_up(
 
   women = shuffled_singles(people, adults, :female, cousin_limit, edit rng)
   var men = shuffled_singles(people, adults, :male, cousin_limit, edit rng)
-  var couples = List<Parents>()
-
-  // Every free man has one of the ancestors in each of these lists, so a woman who has a whole list
-  // needn't search. After a bottleneck, that saves nearly every woman from trying every man.
-  var dead_ends = List<List<Size>>()
-
-  // These keep the lists short. Most pairings never need them, so they wait for a search to fail.
-  var descendants = Map<Size, Int>()
+  var couples = List<Parents>(), dead_ends = DeadEnds.new()
   for turn, woman in women {
-    invariant every ancestors in dead_ends { each_has_one_of(men, ancestors) }
+    invariant dead_ends.hold_for(men)
     invariant every id in adults {
       if people[id].sex == :male {
         men.any(man => man.id == id) or couples.any(couple => couple.father == id)
@@ -66,21 +60,20 @@ pub fn pair_up(
     if men.is_empty() { continue }
 
     // If every search started at the first man, those whom most women refuse would gather there.
+    // The start is drawn even for a woman whose search is skipped, so that the shortcut shifts no
+    // later number. Moving the draw below the test would change what recorded seeds give.
     first = rng.below(men.size)
-    if dead_ends.any(ancestors => ancestors.all(id => woman.lineage.has(id))) {
+    if dead_ends.rule_out(woman) {
       prove every man in men { woman.lineage.has_any(man.lineage) }
       continue
     }
 
-    match find_partner(woman, men, first, descendants) {
+    match find_partner(woman, men, first, dead_ends) {
       :found(at) => {
         couples.push(Parents { mother: woman.id, father: men[at].id })
         _ = men.swap_remove(at)
       }
-      :all_related(through) => {
-        if dead_ends.is_empty() { descendants = count_descendants(men) }
-        dead_ends.push(through)
-      }
+      :all_related(through) => dead_ends.add(through, men)
     }
   }
 
@@ -109,30 +102,13 @@ fn shuffled_singles(
   ids.map(id => Single { id, lineage: lineage(people, id, cousin_limit) })
 }
 
-// Returns how many of the men have each ancestor.
-fn count_descendants(men: [Single]) -> Map<Size, Int> {
-  var counts = Map<Size, Int>()
-  for man in men {
-    for id in man.lineage { counts.increment(id) }
-  }
-
-  counts
-}
-
-// Each of the men has at least one of these ancestors.
-spec fn each_has_one_of(men: [Single], ancestors: [Size]) -> Bool {
-  every man in men {
-    any id in ancestors { man.lineage.has(id) }
-  }
-}
-
 type Search =
   | found(at: Size)
   // These of the woman's ancestors are enough to relate her to every man.
   | all_related(through: List<Size>)
 
 // Tries the men in turn from `first`, going around, for one who's unrelated to the woman.
-fn find_partner(woman: Single, men: [Single], first: Size, descendants: Map<Size, Int>) -> Search {
+fn find_partner(woman: Single, men: [Single], first: Size, dead_ends: DeadEnds) -> Search {
   proved require first < men.size
   claim match result {
     :found(at) => at < men.size and not woman.lineage.has_any(men[at].lineage)
@@ -140,7 +116,7 @@ fn find_partner(woman: Single, men: [Single], first: Size, descendants: Map<Size
       and every id in through { woman.lineage.has(id) }
   }
 
-  ancestors = commonest_first(woman.lineage, descendants)
+  ancestors = dead_ends.commonest_first(woman.lineage)
   var needed: Size = 0
   for step in 0..men.size {
     invariant needed <= ancestors.size
@@ -156,14 +132,4 @@ fn find_partner(woman: Single, men: [Single], first: Size, descendants: Map<Size
   }
 
   :all_related(ancestors[..needed])
-}
-
-// Puts those with the most descendants first, so that a search needs few of them, and other women
-// have those too. Until they've been counted, the oldest are the best guess.
-fn commonest_first(ancestors: Set<Size>, descendants: Map<Size, Int>) -> List<Size> {
-  claim every id: Size { result.has(id) == ancestors.has(id) }
-
-  var ids = ancestors.keys().sorted()
-  if not descendants.is_empty() { ids.sort_by(id => -i128(descendants.get(id) else 0)) }
-  ids
 }
