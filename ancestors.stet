@@ -12,14 +12,16 @@ import ./src/mixing {
 }
 import ./src/orders {
   BadOrder, Order, are_ids_of, are_valid_orders, check_orders, has_no_unordered_half_siblings,
-  ids_by_order, is_chosen, is_first_bad_order, may_order,
+  ids_by_order, is_chosen, is_first_bad_order,
 }
 import ./src/padded { Padded }
 import ./src/pedigree {
-  Parents, Person, descends, founders_of, has_separate_generations, is_generation, lineage,
+  Parents, Person, descends, founders_of, has_separate_generations, is_adult, is_generation,
+  lineage,
 }
 import ./src/relatives {
   births_keep_limit, has_couple, has_native_couple, has_no_half_siblings, keeps_limit,
+  may_have_child,
 }
 import ./src/seeds { numbers_for }
 import ./src/setup { BadSetup, Setup }
@@ -79,10 +81,10 @@ pub type Population {
   // **Generations.** They don't overlap, and the adults are exactly the newest one.
   claim has_separate_generations(@people.items())
   claim @first_adult <= @people.size and every id, person in @people.items() {
-    if id < @first_adult {
-      person.generation < @generation
-    } else {
+    if is_adult(@people.items(), @first_adult, id) {
       person.generation == @generation
+    } else {
+      person.generation < @generation
     }
   }
   // **Relatives.**
@@ -213,7 +215,7 @@ export fn Population.breed(edit self, children: [Size], mixing: [MixingRate]) ->
   // With no mixing that doesn't depend on chance: one possible couple in each group is enough.
   claim if children.size == groups and mixing.is_empty() {
     succeeds == every group, count in children {
-      count == 0 or has_native_couple(before, old @generation, group, @setup.cousin_limit)
+      count == 0 or has_native_couple(before, old @first_adult, group, @setup.cousin_limit)
     }
   }
 
@@ -294,9 +296,9 @@ export fn Population.breed_with_orders(
     fails :wrong_group_count(expected, given) and expected == groups and given == children.size
   } else if not are_valid_rates(mixing, groups) {
     fails BadMixing
-  } else if not are_valid_orders(orders, before, old @generation, children, limit) {
+  } else if not are_valid_orders(orders, before, old @first_adult, children, limit) {
     fails BadOrder(refusal)
-      and is_first_bad_order(refusal, orders, before, old @generation, children, limit)
+      and is_first_bad_order(refusal, orders, before, old @first_adult, children, limit)
   } else if fails BadOrder(refusal) {
     has_nobody_to_draw(refusal, orders, before, old @first_adult, limit)
   } else {
@@ -368,7 +370,7 @@ fn Population.next_generation(
   group_count = @setup.founders.size
   if children.size != group_count { fail :wrong_group_count(group_count, children.size) }
   check_rates(mixing, group_count)
-  check_orders(orders, people, @generation, children, @setup.cousin_limit)
+  check_orders(orders, people, @first_adult, children, @setup.cousin_limit)
 
   // Each generation has its own stream of numbers, so a refused attempt uses up none.
   number = Size.of(@generation + 1) else out_of_generations()
@@ -404,7 +406,7 @@ spec fn Population.may_admit(self, next: NextGeneration) -> Bool {
       child.generation == next.number
         and child.group < @setup.founders.size
         and child.parents is some(couple)
-        and may_order(@people.items(), @generation, couple, @setup.cousin_limit)
+        and may_have_child(@people.items(), @first_adult, couple, @setup.cousin_limit)
         and is_complete(next.genomes[i], @setup.chromosome_lengths)
         and is_child_of(next.genomes[i], child, @genomes.items(), @setup)
     }
@@ -497,25 +499,25 @@ export fn Population.possible_partners(self, id: Size) -> List<Size>
   claim terminates
   claim if id >= @people.size {
     fails UnknownPerson
-  } else if @people.items()[id].generation != @generation {
+  } else if not is_adult(@people.items(), @first_adult, id) {
     fails NotNewest
   } else {
     succeeds
   }
 
-  // **True kinship.** `may_order` is the rule by which `breed_with_orders` accepts a couple.
+  // **True kinship.** `may_have_child` is the rule by which `breed_with_orders` accepts a couple.
   claim if succeeds {
     every other: Size {
       result.has(other)
-        == (may_order(
+        == (may_have_child(
           @people.items(),
-          @generation,
+          @first_adult,
           Parents { mother: id, father: other },
           @setup.cousin_limit,
         )
-          or may_order(
+          or may_have_child(
             @people.items(),
-            @generation,
+            @first_adult,
             Parents { mother: other, father: id },
             @setup.cousin_limit,
           ))
@@ -683,14 +685,14 @@ proof fn couples_without_mixing(
   claim if mixing.is_empty() {
     every group, adults in settled {
       has_couple(people, adults, limit)
-        == has_native_couple(people, population.generation, group, limit)
+        == has_native_couple(people, population.first_adult, group, limit)
     }
   }
 
   prove if mixing.is_empty() {
     every group, adults in settled {
       every id, person in people {
-        adults.has(id) == (person.generation == population.generation and person.group == group)
+        adults.has(id) == (is_adult(people, population.first_adult, id) and person.group == group)
       }
     }
   }

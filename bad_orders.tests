@@ -109,9 +109,11 @@ const family: List<Person> = [
   child(1, :male, 0, 3),  // 7 is no relative of hers.
 ]
 
+const first_adult = 4
+
 // Checks one order for two groups, which are to have 3 children and none.
 fn problem(mother: Parent, father: Parent, group: Size, children: Size) -> OrderProblem? {
-  check_orders([order(mother, father, group, children)], family, 1, [3, 0], 1) catch e {
+  check_orders([order(mother, father, group, children)], family, first_adult, [3, 0], 1) catch e {
     return e.reason
   }
 
@@ -157,13 +159,13 @@ test problem {
 }
 
 test "a limit of 0 lets siblings be ordered a child" {
-  expect check_orders([named_order(4, 5, 0, 1)], family, 1, [1], 0) succeeds
+  expect check_orders([named_order(4, 5, 0, 1)], family, first_adult, [1], 0) succeeds
 }
 
 // Checks orders for one couple, which are written as (group, children).
 fn check_sizes(sizes: [(Size, Size)], numbers: [Size]) {
   orders = sizes.map(((group, children)) => named_order(4, 7, group, children))
-  check_orders(orders, family, 1, numbers, 1)
+  check_orders(orders, family, first_adult, numbers, 1)
 }
 
 test "each group's orders add up, and the first one past its number is refused" {

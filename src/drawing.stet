@@ -1,7 +1,7 @@
 // Draws the parents whom orders leave open.
 import random { Rng }
 import ./orders { BadOrder, Order, Parent, is_chosen, is_named, named_adults, share_only_named }
-import ./pedigree { Parents, Person, Sex, has_separate_generations, lineage }
+import ./pedigree { Parents, Person, Sex, has_separate_generations, is_adult, lineage }
 import ./relatives { may_pair }
 import ./singles { Single, is_single }
 
@@ -45,7 +45,7 @@ spec fn may_be(
 ) -> Bool {
   match parent {
     :named(named) => id == named
-    :drawn_from(group) => first_adult <= id < people.size
+    :drawn_from(group) => is_adult(people, first_adult, id)
       and people[id].group == group
       and not is_named(orders, id)
       and not is_chosen(earlier, id)
@@ -117,8 +117,8 @@ pub spec fn is_checked(order: Order, people: [Person], cousin_limit: Int) -> Boo
   }
 }
 
-// Returns each order's couple. The orders have passed `check_orders`, and the adults are everyone
-// from `first_adult` on. An order that names both parents uses no random numbers.
+// Returns each order's couple. The orders have passed `check_orders`. An order that names both
+// parents uses no random numbers.
 pub fn choose_parents(
   orders: [Order],
   people: [Person],

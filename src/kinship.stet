@@ -1,11 +1,11 @@
 // Answers questions about how people are related.
 import ./pedigree {
-  Parents, Person, all_parents, descends, has_separate_generations, is_parent, is_shared_ancestor,
-  lineage, shared_lineage,
+  Parents, Person, all_parents, descends, has_separate_generations, is_adult, is_parent,
+  is_shared_ancestor, lineage, shared_lineage,
 }
 import ./relatives { may_pair }
 
-// Returns everyone from `first_adult` on who may pair with this person, in order of id.
+// Returns every adult who may pair with this person, in order of id.
 pub fn partners_of(
   people: [Person],
   id: Size,
@@ -16,7 +16,8 @@ pub fn partners_of(
   claim every i in 1..result.size { result[i - 1] < result[i] }
   claim every other: Size {
     result.has(other)
-      == (other >= first_adult and may_pair_either_way(people, id, other, cousin_limit))
+      == (is_adult(people, first_adult, other)
+        and may_pair_either_way(people, id, other, cousin_limit))
   }
 
   own = lineage(people, id, cousin_limit)

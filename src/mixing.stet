@@ -1,7 +1,7 @@
 // Moves adults between groups before they pair.
 import random { Rng }
 import ./orders { chosen_adults, is_chosen }
-import ./pedigree { Parents, Person }
+import ./pedigree { Parents, Person, is_adult }
 
 // Rates are whole numbers, so that whether they add up to more than everyone is never a matter of
 // rounding.
@@ -68,7 +68,7 @@ pub spec fn is_settlement(
     }
     and every group, ids in settled {
       every id in ids {
-        first_adult <= id < people.size
+        is_adult(people, first_adult, id)
           and not is_chosen(chosen, id)
           and may_settle(rates, people[id].group, group)
       }
@@ -89,8 +89,8 @@ pub fn check_rates(rates: [MixingRate], group_count: Size) fails BadMixing {
   }
 }
 
-// Returns the adults who settle in each group. The adults are everyone from `first_adult` on, and
-// each moves at most once. Those in `chosen`, the orders' couples, are left out.
+// Returns the adults who settle in each group. Each moves at most once. Those in `chosen`, the
+// orders' couples, are left out.
 pub fn settle(
   people: [Person],
   first_adult: Size,

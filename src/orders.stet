@@ -1,9 +1,8 @@
 // Families that a laboratory asks for by name.
 import ./pedigree {
-  Parents, Person, Sex, has_separate_generations, is_of_generation, is_shared_ancestor,
-  shared_lineage,
+  Parents, Person, Sex, has_separate_generations, is_adult, is_shared_ancestor, shared_lineage,
 }
-import ./relatives { are_same_or_apart, may_pair }
+import ./relatives { are_same_or_apart, may_have_child }
 
 // An order's mother or father.
 pub type Parent =
@@ -124,23 +123,16 @@ pub spec fn are_ids_of(
   }
 }
 
-// These two are adults, and are allowed to have a child together.
-pub spec fn may_order(people: [Person], newest: Int, couple: Parents, cousin_limit: Int) -> Bool {
-  is_of_generation(people, couple.mother, newest)
-    and is_of_generation(people, couple.father, newest)
-    and may_pair(people, couple, cousin_limit)
-}
-
 // This parent is an adult of this sex, or is to be drawn from a group that exists.
 pub spec fn is_valid_parent(
   parent: Parent,
   sex: Sex,
   people: [Person],
-  newest: Int,
+  first_adult: Int,
   group_count: Int,
 ) -> Bool {
   match parent {
-    :named(id) => is_of_generation(people, id, newest) and people[id].sex == sex
+    :named(id) => is_adult(people, first_adult, id) and people[id].sex == sex
     :drawn_from(group) => group < group_count
   }
 }
@@ -150,16 +142,16 @@ pub spec fn is_valid_parent(
 pub spec fn are_valid_orders(
   orders: [Order],
   people: [Person],
-  newest: Int,
+  first_adult: Int,
   children: [Size],
   cousin_limit: Int,
 ) -> Bool {
   every order in orders {
-    is_valid_parent(order.mother, :female, people, newest, children.size)
-      and is_valid_parent(order.father, :male, people, newest, children.size)
+    is_valid_parent(order.mother, :female, people, first_adult, children.size)
+      and is_valid_parent(order.father, :male, people, first_adult, children.size)
       and (order.mother is :named(_) or order.father is :named(_))
       and (if order.mother is :named(mother) and order.father is :named(father) {
-        may_order(people, newest, Parents { mother, father }, cousin_limit)
+        may_have_child(people, first_adult, Parents { mother, father }, cousin_limit)
       })
       and order.group < children.size
       and order.children > 0
@@ -171,18 +163,18 @@ pub spec fn is_first_bad_order(
   refusal: BadOrder,
   orders: [Order],
   people: [Person],
-  newest: Int,
+  first_adult: Int,
   children: [Size],
   cousin_limit: Int,
 ) -> Bool {
   if refusal.place >= orders.size { return false }
   earlier = orders[..refusal.place]
   Order { mother, father, group, children: count } = orders[refusal.place]
-  are_valid_orders(earlier, people, newest, children, cousin_limit) and match refusal.reason {
+  are_valid_orders(earlier, people, first_adult, children, cousin_limit) and match refusal.reason {
     :both_open => mother is :drawn_from(_) and father is :drawn_from(_)
     :unknown_person(id) => (mother == :named(id) or father == :named(id)) and id >= people.size
     :not_newest(id) =>
-      (mother == :named(id) or father == :named(id)) and not is_of_generation(people, id, newest)
+      (mother == :named(id) or father == :named(id)) and not is_adult(people, first_adult, id)
     :wrong_sex(id) =>
       id < people.size and (if people[id].sex == :male { mother } else { father }) == :named(id)
     :unknown_group(named) => named >= children.size
@@ -201,19 +193,19 @@ pub spec fn is_first_bad_order(
   }
 }
 
-// `newest` is the adults' generation, and `children` has each group's number.
+// `children` has each group's number.
 pub fn check_orders(
   orders: [Order],
   people: [Person],
-  newest: Size,
+  first_adult: Size,
   children: [Size],
   cousin_limit: Size,
 ) fails BadOrder {
   proved require has_separate_generations(people)
   claim never panics
-  claim succeeds == are_valid_orders(orders, people, newest, children, cousin_limit)
+  claim succeeds == are_valid_orders(orders, people, first_adult, children, cousin_limit)
   claim if fails e {
-    is_first_bad_order(e, orders, people, newest, children, cousin_limit)
+    is_first_bad_order(e, orders, people, first_adult, children, cousin_limit)
   }
 
   var unordered = copy children
@@ -222,9 +214,9 @@ pub fn check_orders(
       unordered[group] == count - ordered_in(orders[..place], group)
     }
 
-    invariant are_valid_orders(orders[..place], people, newest, children, cousin_limit)
+    invariant are_valid_orders(orders[..place], people, first_adult, children, cousin_limit)
 
-    if problem_with(order, people, newest, unordered, cousin_limit) is some(reason) {
+    if problem_with(order, people, first_adult, unordered, cousin_limit) is some(reason) {
       fail BadOrder { place, reason }
     }
 
@@ -236,7 +228,7 @@ pub fn check_orders(
 fn problem_with(
   order: Order,
   people: [Person],
-  newest: Size,
+  first_adult: Size,
   unordered: [Size],
   cousin_limit: Size,
 ) -> OrderProblem? {
@@ -246,8 +238,8 @@ fn problem_with(
   if mother is :drawn_from(_) and father is :drawn_from(_) { return :both_open }
   if mother is :named(id) and id >= people.size { return :unknown_person(id) }
   if father is :named(id) and id >= people.size { return :unknown_person(id) }
-  if mother is :named(id) and people[id].generation != newest { return :not_newest(id) }
-  if father is :named(id) and people[id].generation != newest { return :not_newest(id) }
+  if mother is :named(id) and id < first_adult { return :not_newest(id) }
+  if father is :named(id) and id < first_adult { return :not_newest(id) }
   if mother is :named(id) and people[id].sex != :female { return :wrong_sex(id) }
   if father is :named(id) and people[id].sex != :male { return :wrong_sex(id) }
   if mother is :drawn_from(home) and home >= unordered.size { return :unknown_group(home) }

@@ -41,8 +41,14 @@ pub spec fn has_separate_generations(people: [Person]) -> Bool {
   }
 }
 
-pub spec fn is_of_generation(people: [Person], id: Int, generation: Int) -> Bool {
+spec fn is_of_generation(people: [Person], id: Int, generation: Int) -> Bool {
   0 <= id < people.size and people[id].generation == generation
+}
+
+// The adults are those who can have the next generation's children, and they're everyone from
+// `first_adult` on. Population claims that those are just the people of its newest generation.
+pub spec fn is_adult(people: [Person], first_adult: Int, id: Int) -> Bool {
+  0 <= first_adult <= id < people.size
 }
 
 // Returns generation 0, with this many people in each group.

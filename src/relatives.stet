@@ -1,5 +1,7 @@
 // The rule on relatives: who may pair with whom. Only claims use it, and it has no code.
-import ./pedigree { Parents, Person, are_unrelated, births_keep_descent, descends, is_parent }
+import ./pedigree {
+  Parents, Person, are_unrelated, births_keep_descent, descends, is_adult, is_parent,
+}
 
 // The couple are a woman and a man who have no ancestor in common within the limit.
 pub spec fn may_pair(people: [Person], couple: Parents, cousin_limit: Int) -> Bool {
@@ -10,6 +12,19 @@ pub spec fn may_pair(people: [Person], couple: Parents, cousin_limit: Int) -> Bo
     and are_unrelated(people, couple.mother, couple.father, cousin_limit)
 }
 
+// The couple are adults who may pair. That's asked of every couple who have a child, whether they
+// were named, drawn or paired at random.
+pub spec fn may_have_child(
+  people: [Person],
+  first_adult: Int,
+  couple: Parents,
+  cousin_limit: Int,
+) -> Bool {
+  is_adult(people, first_adult, couple.mother)
+    and is_adult(people, first_adult, couple.father)
+    and may_pair(people, couple, cousin_limit)
+}
+
 // Some woman and man among these adults may pair.
 pub spec fn has_couple(people: [Person], adults: [Size], cousin_limit: Int) -> Bool {
   any mother in adults {
@@ -17,18 +32,16 @@ pub spec fn has_couple(people: [Person], adults: [Size], cousin_limit: Int) -> B
   }
 }
 
-// Some woman and man who were born in this generation and group may pair.
+// Some woman and man who were born in this group may have a child.
 pub spec fn has_native_couple(
   people: [Person],
-  generation: Int,
+  first_adult: Int,
   group: Int,
   cousin_limit: Int,
 ) -> Bool {
   any couple: Parents {
-    may_pair(people, couple, cousin_limit)
-      and people[couple.mother].generation == generation
+    may_have_child(people, first_adult, couple, cousin_limit)
       and people[couple.mother].group == group
-      and people[couple.father].generation == generation
       and people[couple.father].group == group
   }
 }
