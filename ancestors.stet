@@ -20,8 +20,7 @@ import ./src/pedigree {
   lineage,
 }
 import ./src/relatives {
-  births_keep_limit, has_couple, has_native_couple, has_no_half_siblings, keeps_limit,
-  may_have_child,
+  births_keep_limit, has_couple, has_native_couple, keeps_limit, may_have_child,
 }
 import ./src/seeds { numbers_for }
 import ./src/setup { BadSetup, Setup }
@@ -176,8 +175,10 @@ export fn Population.breed(edit self, children: [Size], mixing: [MixingRate]) ->
   }
 
   // **Relatives.** Nobody has two partners, now or across the calls.
-  claim has_no_half_siblings(@people.items()[first..])
-  claim if has_no_half_siblings(before) { has_no_half_siblings(@people.items()) }
+  claim has_no_unordered_half_siblings(@people.items()[first..], [])
+  claim if has_no_unordered_half_siblings(before, []) {
+    has_no_unordered_half_siblings(@people.items(), [])
+  }
 
   // Nobody has a child in a group where the rates don't let them settle.
   claim every child in @people.items()[first..] {

@@ -1,6 +1,8 @@
 // Draws the parents whom orders leave open.
 import random { Rng }
-import ./orders { BadOrder, Order, Parent, is_chosen, is_named, named_adults, share_only_named }
+import ./orders {
+  BadOrder, Order, Parent, has_valid_parents, is_chosen, is_named, named_adults, share_only_named,
+}
 import ./pedigree { Parents, Person, Sex, has_separate_generations, is_adult, lineage }
 import ./relatives { may_pair }
 import ./singles { Single, is_single }
@@ -107,16 +109,6 @@ spec fn are_free(
   }
 }
 
-// The order names a woman, a man or a couple who may pair.
-pub spec fn is_checked(order: Order, people: [Person], cousin_limit: Int) -> Bool {
-  match (order.mother, order.father) {
-    (:named(mother), :named(father)) => may_pair(people, Parents { mother, father }, cousin_limit)
-    (:named(mother), :drawn_from(_)) => mother < people.size and people[mother].sex == :female
-    (:drawn_from(_), :named(father)) => father < people.size and people[father].sex == :male
-    (:drawn_from(_), :drawn_from(_)) => false
-  }
-}
-
 // Returns each order's couple. The orders have passed `check_orders`. An order that names both
 // parents uses no random numbers.
 pub fn choose_parents(
@@ -127,7 +119,10 @@ pub fn choose_parents(
   edit rng: Rng,
 ) -> List<Parents> fails BadOrder {
   proved require has_separate_generations(people)
-  proved require every order in orders { is_checked(order, people, cousin_limit) }
+  proved require every order in orders {
+    has_valid_parents(order, people, first_adult, cousin_limit)
+  }
+
   claim never panics
   claim if succeeds {
     result.size == orders.size and are_chosen(result, orders, people, first_adult, cousin_limit)

@@ -1,6 +1,6 @@
 // Families that a laboratory asks for by name.
 import ./pedigree {
-  Parents, Person, Sex, has_separate_generations, is_adult, is_shared_ancestor, shared_lineage,
+  Parents, Person, has_separate_generations, is_adult, is_shared_ancestor, shared_lineage,
 }
 import ./relatives { are_same_or_apart, may_have_child }
 
@@ -70,7 +70,8 @@ pub spec fn is_chosen(chosen: [Parents], id: Int) -> Bool {
   any couple in chosen { couple.mother == id or couple.father == id }
 }
 
-// Only those whom the orders name have children with more than one partner.
+// Only those whom the orders name have children with more than one partner. So with no orders,
+// there are no half siblings at all.
 pub spec fn has_no_unordered_half_siblings(people: [Person], orders: [Order]) -> Bool {
   every a in people {
     every b in people {
@@ -123,22 +124,24 @@ pub spec fn are_ids_of(
   }
 }
 
-// This parent is an adult of this sex, or is to be drawn from a group that exists.
-pub spec fn is_valid_parent(
-  parent: Parent,
-  sex: Sex,
+// The order names a woman, a man or a couple who may have a child. Whoever it names is an adult.
+pub spec fn has_valid_parents(
+  order: Order,
   people: [Person],
   first_adult: Int,
-  group_count: Int,
+  cousin_limit: Int,
 ) -> Bool {
-  match parent {
-    :named(id) => is_adult(people, first_adult, id) and people[id].sex == sex
-    :drawn_from(group) => group < group_count
+  match (order.mother, order.father) {
+    (:named(mother), :named(father)) =>
+      may_have_child(people, first_adult, Parents { mother, father }, cousin_limit)
+    (:named(id), :drawn_from(_)) => is_adult(people, first_adult, id) and people[id].sex == :female
+    (:drawn_from(_), :named(id)) => is_adult(people, first_adult, id) and people[id].sex == :male
+    (:drawn_from(_), :drawn_from(_)) => false
   }
 }
 
-// Each order names an adult or a possible couple, and is for some children. Each group's number has
-// room for them.
+// Each order has valid parents, names only groups that exist, and is for some children. Each
+// group's number has room for them.
 pub spec fn are_valid_orders(
   orders: [Order],
   people: [Person],
@@ -147,12 +150,9 @@ pub spec fn are_valid_orders(
   cousin_limit: Int,
 ) -> Bool {
   every order in orders {
-    is_valid_parent(order.mother, :female, people, first_adult, children.size)
-      and is_valid_parent(order.father, :male, people, first_adult, children.size)
-      and (order.mother is :named(_) or order.father is :named(_))
-      and (if order.mother is :named(mother) and order.father is :named(father) {
-        may_have_child(people, first_adult, Parents { mother, father }, cousin_limit)
-      })
+    has_valid_parents(order, people, first_adult, cousin_limit)
+      and (if order.mother is :drawn_from(group) { group < children.size })
+      and (if order.father is :drawn_from(group) { group < children.size })
       and order.group < children.size
       and order.children > 0
   } and every group, count in children { ordered_in(orders, group) <= count }

@@ -80,14 +80,6 @@ pub spec fn descends(people: [Person], person: Int, ancestor: Int, generations: 
     or descends(people, parents.father, ancestor, generations - 1)
 }
 
-// The two have no ancestor in common within this many generations, and neither descends from the
-// other within them.
-pub spec fn are_unrelated(people: [Person], a: Int, b: Int, generations: Int) -> Bool {
-  every ancestor: Size {
-    not (descends(people, a, ancestor, generations) and descends(people, b, ancestor, generations))
-  }
-}
-
 // `ancestor` is in both people's family trees of this depth.
 pub spec fn is_shared_ancestor(
   people: [Person],
@@ -97,6 +89,12 @@ pub spec fn is_shared_ancestor(
   generations: Int,
 ) -> Bool {
   descends(people, a, ancestor, generations) and descends(people, b, ancestor, generations)
+}
+
+// The two have no ancestor in common within this many generations, and neither descends from the
+// other within them.
+pub spec fn are_unrelated(people: [Person], a: Int, b: Int, generations: Int) -> Bool {
+  every ancestor: Size { not is_shared_ancestor(people, a, b, ancestor, generations) }
 }
 
 // Returns the person and their ancestors, up to this many generations back. It goes a generation at

@@ -1,6 +1,6 @@
 // The rule on relatives: who may pair with whom. Only claims use it, and it has no code.
 import ./pedigree {
-  Parents, Person, are_unrelated, births_keep_descent, descends, is_adult, is_parent,
+  Parents, Person, are_unrelated, births_keep_descent, is_adult, is_parent, is_shared_ancestor,
 }
 
 // The couple are a woman and a man who have no ancestor in common within the limit.
@@ -53,15 +53,7 @@ pub spec fn keeps_limit(people: [Person], cousin_limit: Int) -> Bool {
   }
 }
 
-// Nobody has two partners, so two people have the same mother just if they have the same father.
-pub spec fn has_no_half_siblings(people: [Person]) -> Bool {
-  every a in people {
-    every b in people {
-      if a.parents is some(hers) and b.parents is some(his) { are_same_or_apart(hers, his) }
-    }
-  }
-}
-
+// The couples have both partners in common, or neither.
 pub spec fn are_same_or_apart(a: Parents, b: Parents) -> Bool {
   (a.mother == b.mother) == (a.father == b.father)
 }
@@ -87,8 +79,7 @@ proof fn still_may_pair(people: [Person], births: [Person], couple: Parents, cou
   claim may_pair(people + births, couple, cousin_limit)
 
   prove every id: Size {
-    not (descends(people + births, couple.mother, id, cousin_limit)
-      and descends(people + births, couple.father, id, cousin_limit))
+    not is_shared_ancestor(people + births, couple.mother, couple.father, id, cousin_limit)
   } by {
     // The mother has the ancestors that she had before.
     births_keep_descent(people, births, couple.mother, id, cousin_limit)
