@@ -1,6 +1,8 @@
 // Breeds a fictional population whose true ancestry is known.
 import random
-import ./src/births { CannotBreed, are_counted, lacks_couple, orders_are_filled, plan_births }
+import ./src/births {
+  Arrangement, CannotBreed, are_counted, lacks_couple, orders_are_filled, plan_births,
+}
 import ./src/drawing { are_chosen, choose_parents, has_nobody_to_draw }
 import ./src/genome {
   ChromosomePair, conceive, founder_genome, has_own_labels, is_complete, is_inherited,
@@ -380,8 +382,8 @@ fn Population.next_generation(
   chosen = choose_parents(orders, people, @first_adult, @setup.cousin_limit, edit rng)
   adults = settle(people, @first_adult, group_count, mixing, chosen, edit rng)
   proof if orders.is_empty() { couples_without_mixing(self, adults, mixing) }
-  births =
-    plan_births(people, adults, children, orders, chosen, number, @setup.cousin_limit, edit rng)
+  arranged = Arrangement { generation: number, children, orders, chosen, adults_by_group: adults }
+  births = plan_births(arranged, people, @setup.cousin_limit, edit rng)
   genomes = @conceive_all(births, edit rng)
   NextGeneration {
     number,

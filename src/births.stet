@@ -60,24 +60,45 @@ pub spec fn are_counted(people: [Person], adults: [Size], women: Int, men: Int) 
     and men == adults.count(id => id < people.size and people[id].sex == :male)
 }
 
-// Each child's parents may pair. If the child's turn in their group is an order's, they're that
-// order's couple, and otherwise they're two of the group's adults.
-pub spec fn are_planned(
-  births: [Person],
-  people: [Person],
-  adults_by_group: [List<Size>],
+// All that has been decided about a generation by the time that its adults pair.
+pub data Arrangement {
+  generation: Size,
+  // Each group's number, which includes its ordered children.
   children: [Size],
   orders: [Order],
+  // Each order's couple, at the order's own place in the list.
   chosen: [Parents],
+  // Those who are left to pair at random, by the group where they settled.
+  adults_by_group: [List<Size>],
+}
+
+// A generation is born group by group. This child has this index in it, and their turn is how many
+// of their own group came before them.
+spec fn turn_of(index: Int, child: Person, children: [Size]) -> Int {
+  index - children[..child.group].sum()
+}
+
+// The child has one of their group's first turns, which go to its orders.
+spec fn is_ordered(index: Int, child: Person, children: [Size], orders: [Order]) -> Bool {
+  turn_of(index, child, children) < ordered_in(orders, child.group)
+}
+
+// Each child's parents may pair. If the child's turn is an order's, they're that order's couple,
+// and otherwise they're two of the group's adults.
+spec fn are_planned(
+  births: [Person],
+  arranged: Arrangement,
+  people: [Person],
   cousin_limit: Int,
 ) -> Bool {
+  Arrangement { children, orders, chosen, adults_by_group, .. } = arranged
   every index, child in births {
     child.group < children.size
       and child.group < adults_by_group.size
       and child.parents is some(couple)
       and may_pair(people, couple, cousin_limit)
-      and if index - children[..child.group].sum() < ordered_in(orders, child.group) {
-        is_ordered_turn(orders, chosen, child.group, index - children[..child.group].sum(), couple)
+      and if is_ordered(index, child, children, orders) {
+        is_ordered_turn(orders, chosen, child.group, turn_of(index, child, children), couple)
       } else {
         adults_by_group[child.group].has(couple.mother)
           and adults_by_group[child.group].has(couple.father)
@@ -85,68 +106,71 @@ pub spec fn are_planned(
   }
 }
 
+// The group needs a random couple, and its adults have none.
+spec fn Arrangement.lacks_couple(self, people: [Person], cousin_limit: Int, group: Int) -> Bool {
+  lacks_couple(people, @adults_by_group, @children, @orders, cousin_limit, group)
+}
+
 // Pairs the adults of each group. The group's ordered children come first, and each of the rest
-// goes to a random couple. `chosen` has each order's couple.
+// goes to a random couple.
 pub fn plan_births(
+  arranged: Arrangement,
   people: [Person],
-  adults_by_group: [List<Size>],
-  children: [Size],
-  orders: [Order],
-  chosen: [Parents],
-  generation: Size,
   cousin_limit: Size,
   edit rng: Rng,
 ) -> List<Person> fails CannotBreed {
-  require adults_by_group.size == children.size
-  proved require every adults in adults_by_group {
-    every id in adults { id < people.size and not is_chosen(chosen, id) }
+  require arranged.adults_by_group.size == arranged.children.size
+  proved require every adults in arranged.adults_by_group {
+    every id in adults { id < people.size and not is_chosen(arranged.chosen, id) }
   }
 
-  proved require chosen.size == orders.size, every order in orders { order.group < children.size }
-  proved require every couple in chosen {
+  proved require arranged.chosen.size == arranged.orders.size
+  proved require every order in arranged.orders { order.group < arranged.children.size }
+  proved require every couple in arranged.chosen {
     may_pair(people, couple, cousin_limit)
-      and every other in chosen { share_only_named(orders, couple, other) }
+      and every other in arranged.chosen { share_only_named(arranged.orders, couple, other) }
   }
 
-  proved require are_listed_once(adults_by_group), has_separate_generations(people)
-  claim fails == any group in 0..children.size {
-    lacks_couple(people, adults_by_group, children, orders, cousin_limit, group)
-  }
+  proved require are_listed_once(arranged.adults_by_group), has_separate_generations(people)
+  claim fails
+    == any group in 0..arranged.children.size { arranged.lacks_couple(people, cousin_limit, group) }
 
   claim if fails e {
     e is :no_couple(group, women, men)
-      and lacks_couple(people, adults_by_group, children, orders, cousin_limit, group)
-      and are_counted(people, adults_by_group[group], women, men)
+      and arranged.lacks_couple(people, cousin_limit, group)
+      and are_counted(people, arranged.adults_by_group[group], women, men)
   }
 
-  claim if succeeds { has_no_unordered_half_siblings(result, orders) }
-  claim if succeeds { is_generation(result, generation, children) }
+  claim if succeeds { has_no_unordered_half_siblings(result, arranged.orders) }
   claim if succeeds {
-    every group, count in children { result.count(child => child.group == group) == count }
+    is_generation(result, arranged.generation, arranged.children)
   }
 
   claim if succeeds {
-    are_planned(result, people, adults_by_group, children, orders, chosen, cousin_limit)
+    every group, count in arranged.children { result.count(child => child.group == group) == count }
   }
 
+  claim if succeeds { are_planned(result, arranged, people, cousin_limit) }
+
+  Arrangement { generation, children, orders, chosen, adults_by_group } = arranged
   ordered = parents_by_group(orders, chosen, children.size)
   var births = List<Person>()
   for group, count in children {
     // A group is paired even if it needs no random couple. Pairing uses random numbers, so skipping
     // it would change what recorded seeds give.
     couples = pair_up(people, adults_by_group[group], cousin_limit, edit rng)
-    for index in 0..count {
-      invariant births.size == children[..group].sum() + index
+    for turn in 0..count {
+      invariant births.size == children[..group].sum() + turn
 
       // The earlier groups have all of their children, and the later ones have none yet.
       invariant every other, wanted in children {
         births.count(child => child.group == other)
-          == if other < group { wanted } else if other == group { index } else { 0 }
+          == if other < group { wanted } else if other == group { turn } else { 0 }
       }
 
       // A group is refused at its first child who wasn't ordered, or not at all.
-      invariant index <= ordered[group].size or not couples.is_empty()
-      invariant are_planned(births, people, adults_by_group, children, orders, chosen, cousin_limit)
+      invariant turn <= ordered[group].size or not couples.is_empty()
+      invariant are_planned(births, arranged, people, cousin_limit)
       invariant has_no_unordered_half_siblings(births, orders)
       invariant every child in births {
         child.group <= group
@@ -157,12 +181,12 @@ pub fn plan_births(
               and if child.group == group { couples.has(couple) }))
       }
 
-      parents = ordered[group].get(index)
+      parents = ordered[group].get(turn)
         else rng.choice(couples)
         else fail no_couple_in(group, people, adults_by_group[group])
 
-      prove if index < ordered[group].size {
-        is_ordered_turn(orders, chosen, group, index, parents)
+      prove if turn < ordered[group].size {
+        is_ordered_turn(orders, chosen, group, turn, parents)
           and chosen.has(parents)
           and may_pair(people, parents, cousin_limit)
       }
@@ -202,15 +226,9 @@ pub proof fn orders_are_filled(
   require is_generation(births, generation, children)
   require every group, count in children { ordered_in(orders, group) <= count }
   require every index, child in births {
-    if index - children[..child.group].sum() < ordered_in(orders, child.group) {
+    if is_ordered(index, child, children, orders) {
       child.parents is some(couple)
-        and is_ordered_turn(
-          orders,
-          chosen,
-          child.group,
-          index - children[..child.group].sum(),
-          couple,
-        )
+        and is_ordered_turn(orders, chosen, child.group, turn_of(index, child, children), couple)
     }
   }
 
@@ -227,7 +245,7 @@ pub proof fn orders_are_filled(
   }
 
   claim every index, child in births {
-    if index - children[..child.group].sum() < ordered_in(orders, child.group) {
+    if is_ordered(index, child, children, orders) {
       any ids in by_order {
         any id in ids { id == first + index }
       }
@@ -235,13 +253,13 @@ pub proof fn orders_are_filled(
   }
 
   prove every index, child in births {
-    if index - children[..child.group].sum() < ordered_in(orders, child.group) {
+    if is_ordered(index, child, children, orders) {
       any ids in by_order {
         any id in ids { id == first + index }
       }
     }
   } by {
-    turn = index - children[..child.group].sum()
+    turn = turn_of(index, child, children)
     prove every place in 0..orders.size {
       if has_turn(orders, place, child.group, turn) {
         by_order[place][turn - ordered_in(orders[..place], child.group)] == first + index
