@@ -1,30 +1,24 @@
 // Breeds a fictional population whose true ancestry is known.
-import random
-import ./src/births {
-  Arrangement, CannotBreed, are_counted, lacks_couple, orders_are_filled, plan_births,
-}
-import ./src/drawing { are_chosen, choose_parents, has_nobody_to_draw }
-import ./src/genome {
-  ChromosomePair, conceive, founder_genome, has_own_labels, is_complete, is_inherited,
-  names_founder, no_new_founder,
-}
+
+// This file has the exported calls and what they promise. Its parts define the promises' terms,
+// make and admit a generation, and hold the lemmas.
+part src/promises, src/next_generation, proofs/ancestors
+
+import ./src/births { CannotBreed, are_counted, lacks_couple, orders_are_filled }
+import ./src/drawing { are_chosen, has_nobody_to_draw }
+import ./src/genome { ChromosomePair, founder_genome, has_own_labels, is_complete, names_founder }
 import ./src/kinship { SharedAncestor, is_above, is_nearest_shared, nearest_shared, partners_of }
-import ./src/mixing {
-  BadMixing, MixingRate, are_valid_rates, check_rates, is_settlement, may_settle, settle,
-}
+import ./src/mixing { BadMixing, MixingRate, are_valid_rates, is_settlement, may_settle }
 import ./src/orders {
-  BadOrder, Order, are_ids_of, are_valid_orders, check_orders, has_no_unordered_half_siblings,
-  ids_by_order, is_chosen, is_first_bad_order,
+  BadOrder, Order, are_ids_of, are_valid_orders, has_no_unordered_half_siblings, ids_by_order,
+  is_first_bad_order,
 }
 import ./src/padded { Padded }
 import ./src/pedigree {
   Parents, Person, descends, founders_of, has_separate_generations, is_adult, is_generation,
   lineage,
 }
-import ./src/relatives {
-  births_keep_limit, has_couple, has_native_couple, keeps_limit, may_have_child,
-}
-import ./src/seeds { numbers_for }
+import ./src/relatives { has_native_couple, keeps_limit, may_have_child }
 import ./src/setup { BadSetup, Setup }
 import ./src/shares { Share, ancestry_shares, positions_from }
 import ./src/sharing {
@@ -91,39 +85,6 @@ pub type Population {
   // **Relatives.**
   claim keeps_limit(@people.items(), @setup.cousin_limit)
   claim every method { @setup == old @setup }
-
-// The first people are the founding groups, and they alone have no parents.
-spec fn starts_with_founders(people: [Person], sizes: [Size]) -> Bool {
-  0 <= sizes.sum() <= people.size
-    and is_generation(people[..sizes.sum()], 0, sizes)
-    and every id, person in people { (person.parents is none) == (id < sizes.sum()) }
-}
-
-// `founder` has no parents, and is this person or one of their ancestors.
-spec fn is_founding_ancestor(people: [Person], id: Int, founder: Int) -> Bool {
-  0 <= id < people.size
-    and 0 <= founder < people.size
-    and people[founder].parents is none
-    and descends(people, id, founder, people[id].generation)
-}
-
-// If the person has parents, `genome` is inherited from theirs.
-spec fn is_child_of(
-  genome: [ChromosomePair],
-  person: Person,
-  genomes: [List<ChromosomePair>],
-  setup: Setup,
-) -> Bool {
-  parents = person.parents else return true
-  parents.mother < genomes.size
-    and parents.father < genomes.size
-    and is_inherited(
-      genome,
-      genomes[parents.mother],
-      genomes[parents.father],
-      setup.chromosome_lengths,
-    )
-}
 
 // Creates the founders, who are generation 0, one group after another.
 export fn Population.new(setup: Setup) -> Population fails BadSetup uses nothing {
@@ -330,137 +291,6 @@ export fn Population.breed_with_orders(
   newborns
 }
 
-// This person is in no order's couple, and the rates give them some chance of settling in the
-// group.
-spec fn may_pair_at_random(
-  people: [Person],
-  id: Int,
-  group: Int,
-  mixing: [MixingRate],
-  chosen: [Parents],
-) -> Bool {
-  0 <= id < people.size
-    and not is_chosen(chosen, id)
-    and may_settle(mixing, people[id].group, group)
-}
-
-// A generation that's ready to join the population. A host loses the whole population if a memory
-// limit is reached after the first write to it, and any call that edits is a write. So an export
-// allocates all of this, and its own answer, before it calls `admit`.
-data NextGeneration {
-  number: Size,
-  people: List<Person>,
-  genomes: List<List<ChromosomePair>>,
-  // Each order's couple.
-  chosen: ProofOnly<List<Parents>>,
-  // Each is none if the population has room already.
-  room_for_people: List<Person>?,
-  room_for_genomes: List<List<ChromosomePair>>?,
-}
-
-// Fills the slots of those who aren't born yet.
-const nobody = Person { generation: 0, group: 0, sex: :female, parents: none }
-
-fn Population.next_generation(
-  self,
-  children: [Size],
-  mixing: [MixingRate],
-  orders: [Order],
-) -> NextGeneration fails CannotBreed | BadMixing | BadOrder {
-  claim if succeeds { @may_admit(result) }
-
-  people = @people.items()
-  group_count = @setup.founders.size
-  if children.size != group_count { fail :wrong_group_count(group_count, children.size) }
-  check_rates(mixing, group_count)
-  check_orders(orders, people, @first_adult, children, @setup.cousin_limit)
-
-  // Each generation has its own stream of numbers, so a refused attempt uses up none.
-  number = Size.of(@generation + 1) else out_of_generations()
-  var rng = numbers_for(@setup.seed, number)
-
-  chosen = choose_parents(orders, people, @first_adult, @setup.cousin_limit, edit rng)
-  adults = settle(people, @first_adult, group_count, mixing, chosen, edit rng)
-  proof if orders.is_empty() { couples_without_mixing(self, adults, mixing) }
-  arranged = Arrangement { generation: number, children, orders, chosen, adults_by_group: adults }
-  births = plan_births(arranged, people, @setup.cousin_limit, edit rng)
-  genomes = @conceive_all(births, edit rng)
-  NextGeneration {
-    number,
-    room_for_people: @people.room_for(births.size, nobody),
-    room_for_genomes: @genomes.room_for(births.size, []),
-    people: births,
-    genomes,
-    chosen: proof_only(chosen),
-  }
-}
-
-fn Population.ids_of(self, next: NextGeneration) -> List<Size> {
-  List.filled_by(next.people.size, index => Size(@people.size + index))
-}
-
-// Admitting this generation would keep the population's rules.
-spec fn Population.may_admit(self, next: NextGeneration) -> Bool {
-  next.number == @generation + 1
-    and next.genomes.size == next.people.size
-    and @people.can_take(next.people.size, next.room_for_people)
-    and @genomes.can_take(next.genomes.size, next.room_for_genomes)
-    and every i, child in next.people {
-      child.generation == next.number
-        and child.group < @setup.founders.size
-        and child.parents is some(couple)
-        and may_have_child(@people.items(), @first_adult, couple, @setup.cousin_limit)
-        and is_complete(next.genomes[i], @setup.chromosome_lengths)
-        and is_child_of(next.genomes[i], child, @genomes.items(), @setup)
-    }
-}
-
-// Makes `next` the newest generation.
-fn Population.admit(edit self, take next: NextGeneration) {
-  proved require @may_admit(next)
-  claim never panics
-  claim never allocates
-  claim @people.items() == old @people.items() + (old next).people
-    and @genomes.items() == old @genomes.items() + (old next).genomes
-  claim @generation == (old next).number
-
-  NextGeneration { number, people, genomes, room_for_people, room_for_genomes, .. } = take next
-  proof births_keep_limit(@people.items(), people, @setup.cousin_limit)
-
-  (@generation, @first_adult) = (number, @people.size)
-  @people.append(people, room_for_people)
-  @genomes.append(genomes, room_for_genomes)
-}
-
-fn out_of_generations() -> never { panic("2^56 generations have been bred") }
-
-fn Population.conceive_all(
-  self,
-  births: [Person],
-  edit rng: random.Rng,
-) -> List<List<ChromosomePair>> {
-  proved require every child in births {
-    child.parents is some(couple) and couple.mother < @people.size and couple.father < @people.size
-  }
-
-  claim never panics
-  claim result.size == births.size
-  claim every genome in result { is_complete(genome, @setup.chromosome_lengths) }
-  claim every i, child in births { is_child_of(result[i], child, @genomes.items(), @setup) }
-
-  var genomes = List<List<ChromosomePair>>()
-  for child in births {
-    parents = child.parents else panic("only founders have no parents")
-    mother = @genomes.items()[parents.mother]
-    father = @genomes.items()[parents.father]
-    genomes.push(
-      conceive(mother, father, @setup.chromosome_lengths, @setup.crossover_spacing, edit rng)
-    )
-  }
-
-  genomes
-}
-
 // Returns the whole pedigree. A person's id is their index in it.
 export fn Population.people(self) -> List<Person> {
   claim result == @people.items()
@@ -641,62 +471,4 @@ export fn Population.shared_segments(self, first: Size, second: Size) -> List<Sh
 
 fn Population.check_id(self, id: Size) fails UnknownPerson {
   if id >= @people.size { fail UnknownPerson { id } }
-}
-
-// **Origins.** Each of a person's segments names a founder, and one whom they descend from.
-proof fn origins_are_ancestors(population: Population, id: Size) {
-  require id < population.people.size
-  claim every founder: Size {
-    if names_founder(population.genomes.items()[id], founder) {
-      is_founding_ancestor(population.people.items(), id, founder)
-    }
-  }
-
-  decreases population.people.items()[id].generation
-
-  if population.people.items()[id].parents is some(parents) {
-    origins_are_ancestors(population, parents.mother)
-    origins_are_ancestors(population, parents.father)
-    genomes = population.genomes.items()
-    prove every founder: Size {
-      if names_founder(genomes[id], founder) {
-        is_founding_ancestor(population.people.items(), id, founder)
-      }
-    } by {
-      no_new_founder(
-        genomes[id],
-        genomes[parents.mother],
-        genomes[parents.father],
-        population.setup.chromosome_lengths,
-        founder,
-      )
-    }
-  }
-}
-
-// If nobody moves, a group's adults are the newest people who were born in it.
-proof fn couples_without_mixing(
-  population: Population,
-  settled: [List<Size>],
-  mixing: [MixingRate],
-) {
-  spec people = population.people.items()
-  spec limit = population.setup.cousin_limit
-
-  require is_settlement(settled, people, population.first_adult, mixing, [])
-
-  claim if mixing.is_empty() {
-    every group, adults in settled {
-      has_couple(people, adults, limit)
-        == has_native_couple(people, population.first_adult, group, limit)
-    }
-  }
-
-  prove if mixing.is_empty() {
-    every group, adults in settled {
-      every id, person in people {
-        adults.has(id) == (is_adult(people, population.first_adult, id) and person.group == group)
-      }
-    }
-  }
 }
