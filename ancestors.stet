@@ -15,10 +15,9 @@ import ./src/orders {
 }
 import ./src/padded { Padded }
 import ./src/pedigree {
-  Parents, Person, descends, founders_of, has_separate_generations, is_adult, is_generation,
-  lineage,
+  Person, descends, founders_of, has_separate_generations, is_generation, lineage,
 }
-import ./src/relatives { has_native_couple, keeps_limit, may_have_child }
+import ./src/relatives { has_native_couple, keeps_limit }
 import ./src/setup { BadSetup, Setup }
 import ./src/shares { Share, ancestry_shares, positions_from }
 import ./src/sharing {
@@ -61,29 +60,25 @@ pub type Population {
 }
   claim @genomes.size == @people.size
   claim @setup.chromosome_lengths.sum() <= 1 << 55
-  claim every person in @people.items() { person.group < @setup.founders.size }
+  claim every person in @pedigree() { person.group < @setup.founders.size }
   // **Coverage.**
-  claim every genome in @genomes.items() { is_complete(genome, @setup.chromosome_lengths) }
+  claim every genome in @all_genomes() { is_complete(genome, @setup.chromosome_lengths) }
   // **Inheritance.**
-  claim every id, person in @people.items() {
-    is_child_of(@genomes.items()[id], person, @genomes.items(), @setup)
+  claim every id, person in @pedigree() {
+    is_child_of(@all_genomes()[id], person, @all_genomes(), @setup)
   }
   // **Founders.** They come first, in the setup's groups, and their copies carry their own labels.
-  claim starts_with_founders(@people.items(), @setup.founders)
-  claim every id, person in @people.items() {
-    if person.parents is none { has_own_labels(@genomes.items()[id], id) }
+  claim starts_with_founders(@pedigree(), @setup.founders)
+  claim every id, person in @pedigree() {
+    if person.parents is none { has_own_labels(@all_genomes()[id], id) }
   }
   // **Generations.** They don't overlap, and the adults are exactly the newest one.
-  claim has_separate_generations(@people.items())
-  claim @first_adult <= @people.size and every id, person in @people.items() {
-    if is_adult(@people.items(), @first_adult, id) {
-      person.generation == @generation
-    } else {
-      person.generation < @generation
-    }
+  claim has_separate_generations(@pedigree())
+  claim @first_adult <= @people.size and every id, person in @pedigree() {
+    if @is_adult(id) { person.generation == @generation } else { person.generation < @generation }
   }
   // **Relatives.**
-  claim keeps_limit(@people.items(), @setup.cousin_limit)
+  claim keeps_limit(@pedigree(), @setup.cousin_limit)
   claim every method { @setup == old @setup }
 
 // Creates the founders, who are generation 0, one group after another.
@@ -112,44 +107,41 @@ export fn Population.breed(edit self, children: [Size], mixing: [MixingRate]) ->
   claim terminates
 
   // **Repeatable.** A refusal changes nothing, and a success changes nobody who was born already.
-  spec before = (old @people).items()
+  spec before = (old self).pedigree()
   claim if fails { identical(self, old self) }
-  claim before.is_prefix_of(@people.items())
-    and (old @genomes).items().is_prefix_of(@genomes.items())
+  claim before.is_prefix_of(@pedigree()) and (old self).all_genomes().is_prefix_of(@all_genomes())
 
   // **Generations.** The children are the next one, and each group gets the number asked for.
   spec first = before.size
   claim if succeeds { @generation == old @generation + 1 }
-  claim if succeeds {
-    is_generation(@people.items()[first..], @generation, children)
-  }
+  claim if succeeds { is_generation(@pedigree()[first..], @generation, children) }
 
   claim if succeeds {
     every group, count in children {
-      @people.items()[first..].count(child => child.group == group) == count
+      @pedigree()[first..].count(child => child.group == group) == count
     }
   }
 
   claim if succeeds { result == range_list(first, @people.size) }
-  claim every child in @people.items()[first..] {
+  claim every child in @pedigree()[first..] {
     child.parents is some(couple)
       and couple.mother >= old @first_adult
       and couple.father >= old @first_adult
   }
 
   // **Relatives.** Nobody has two partners, now or across the calls.
-  claim has_no_unordered_half_siblings(@people.items()[first..], [])
+  claim has_no_unordered_half_siblings(@pedigree()[first..], [])
   claim if has_no_unordered_half_siblings(before, []) {
-    has_no_unordered_half_siblings(@people.items(), [])
+    has_no_unordered_half_siblings(@pedigree(), [])
   }
 
   // Nobody has a child in a group where the rates don't let them settle.
-  claim every child in @people.items()[first..] {
+  claim every child in @pedigree()[first..] {
     child.parents is some(couple)
       and couple.mother < first
       and couple.father < first
-      and may_settle(mixing, @people.items()[couple.mother].group, child.group)
-      and may_settle(mixing, @people.items()[couple.father].group, child.group)
+      and may_settle(mixing, @pedigree()[couple.mother].group, child.group)
+      and may_settle(mixing, @pedigree()[couple.father].group, child.group)
   }
 
   // **Refusals.** A valid request is only refused if a group that's to have children has no
@@ -204,17 +196,14 @@ export fn Population.breed_with_orders(
   claim terminates
 
   // **Repeatable.**
-  spec before = (old @people).items()
+  spec before = (old self).pedigree()
   claim if fails { identical(self, old self) }
-  claim before.is_prefix_of(@people.items())
-    and (old @genomes).items().is_prefix_of(@genomes.items())
+  claim before.is_prefix_of(@pedigree()) and (old self).all_genomes().is_prefix_of(@all_genomes())
 
   // **Generations.**
   spec first = before.size
   claim if succeeds { @generation == old @generation + 1 }
-  claim if succeeds {
-    is_generation(@people.items()[first..], @generation, children)
-  }
+  claim if succeeds { is_generation(@pedigree()[first..], @generation, children) }
 
   claim if succeeds { result.all == range_list(first, @people.size) }
 
@@ -234,8 +223,8 @@ export fn Population.breed_with_orders(
       and every place, ids in result.by_order {
         are_ids_of(ids, orders, place, children, first) and every id in ids {
           first <= id < @people.size
-            and @people.items()[id].parents == chosen[place]
-            and @people.items()[id].group == orders[place].group
+            and @pedigree()[id].parents == chosen[place]
+            and @pedigree()[id].group == orders[place].group
         }
       }
   }
@@ -244,15 +233,15 @@ export fn Population.breed_with_orders(
   claim if succeeds {
     last choose_parents returned chosen and every id in first..@people.size {
       (any ids in result.by_order { ids.has(id) })
-        or (@people.items()[id].parents is some(couple)
-          and may_pair_at_random(before, couple.mother, @people.items()[id].group, mixing, chosen)
-          and may_pair_at_random(before, couple.father, @people.items()[id].group, mixing, chosen))
+        or (@pedigree()[id].parents is some(couple)
+          and may_pair_at_random(before, couple.mother, @pedigree()[id].group, mixing, chosen)
+          and may_pair_at_random(before, couple.father, @pedigree()[id].group, mixing, chosen))
     }
   }
 
   // **Relatives.** Generations don't overlap, so these are all the children that their parents
   // have.
-  claim has_no_unordered_half_siblings(@people.items()[first..], orders)
+  claim has_no_unordered_half_siblings(@pedigree()[first..], orders)
 
   // **Refusals.** They come in this order.
   spec groups = (old @setup).founders.size
@@ -293,7 +282,7 @@ export fn Population.breed_with_orders(
 
 // Returns the whole pedigree. A person's id is their index in it.
 export fn Population.people(self) -> List<Person> {
-  claim result == @people.items()
+  claim result == @pedigree()
 
   @people.items()
 }
@@ -311,18 +300,18 @@ export fn Population.family_tree(self, id: Size, generations: Size) -> List<Rela
 
   claim if succeeds {
     every other: Size {
-      result.any(relative => relative.id == other)
-        == descends(@people.items(), id, other, generations)
+      result.any(relative => relative.id == other) == descends(@pedigree(), id, other, generations)
     }
   }
 
   claim if succeeds {
-    every relative in result { @people.items().get(relative.id) == relative.person }
+    every relative in result { @pedigree().get(relative.id) == relative.person }
   }
 
   @check_id(id)
-  ids = lineage(@people.items(), id, generations).keys().sorted()
-  ids.map(member => Relative { id: member, person: @people.items()[member] })
+  people = @people.items()
+  ids = lineage(people, id, generations).keys().sorted()
+  ids.map(member => Relative { id: member, person: people[member] })
 }
 
 // Returns everyone, in any group, with whom this adult could be ordered a child, in order of id.
@@ -332,7 +321,7 @@ export fn Population.possible_partners(self, id: Size) -> List<Size>
   claim terminates
   claim if id >= @people.size {
     fails UnknownPerson
-  } else if not is_adult(@people.items(), @first_adult, id) {
+  } else if not @is_adult(id) {
     fails NotNewest
   } else {
     succeeds
@@ -341,19 +330,7 @@ export fn Population.possible_partners(self, id: Size) -> List<Size>
   // **True kinship.** `may_have_child` is the rule by which `breed_with_orders` accepts a couple.
   claim if succeeds {
     every other: Size {
-      result.has(other)
-        == (may_have_child(
-          @people.items(),
-          @first_adult,
-          Parents { mother: id, father: other },
-          @setup.cousin_limit,
-        )
-          or may_have_child(
-            @people.items(),
-            @first_adult,
-            Parents { mother: other, father: id },
-            @setup.cousin_limit,
-          ))
+      result.has(other) == (@may_have_child(id, other) or @may_have_child(other, id))
     }
   }
 
@@ -382,14 +359,14 @@ export fn Population.nearest_shared_ancestors(
   claim if succeeds {
     every id: Size {
       result.any(ancestor => ancestor.id == id)
-        == is_nearest_shared(@people.items(), first, second, id, generations)
+        == is_nearest_shared(@pedigree(), first, second, id, generations)
     }
   }
 
   claim if succeeds {
     every ancestor in result {
-      is_above(@people.items(), first, ancestor.id, ancestor.above_first)
-        and is_above(@people.items(), second, ancestor.id, ancestor.above_second)
+      is_above(@pedigree(), first, ancestor.id, ancestor.above_first)
+        and is_above(@pedigree(), second, ancestor.id, ancestor.above_second)
     }
   }
 
@@ -406,12 +383,12 @@ export fn Population.nearest_shared_ancestors(
 export fn Population.genome(self, id: Size) -> List<ChromosomePair> fails UnknownPerson {
   claim never panics
   claim terminates
-  claim if id < @people.size { succeeds and result == @genomes.items()[id] } else { fails }
+  claim if id < @people.size { succeeds and result == @all_genomes()[id] } else { fails }
 
   // **Origins.**
   claim if succeeds {
     every founder: Size {
-      if names_founder(result, founder) { is_founding_ancestor(@people.items(), id, founder) }
+      if names_founder(result, founder) { is_founding_ancestor(@pedigree(), id, founder) }
     }
   }
 
@@ -430,7 +407,7 @@ export fn Population.ancestry(self, id: Size) -> List<Share> fails UnknownPerson
   claim if succeeds {
     result.size == @setup.founders.size
       and every group, share in result {
-        share.positions == positions_from(@genomes.items()[id], @people.items(), group)
+        share.positions == positions_from(@all_genomes()[id], @pedigree(), group)
       }
       and result.sum(share => share.positions) == 2 * @setup.chromosome_lengths.sum()
   }
@@ -451,7 +428,7 @@ export fn Population.shared_segments(self, first: Size, second: Size) -> List<Sh
   claim succeeds == (first < @people.size and second < @people.size)
 
   // **True sharing.**
-  spec genomes = @genomes.items()
+  spec genomes = @all_genomes()
   claim if succeeds {
     has_only_shared(result, genomes[first], genomes[second])
       and has_all_shared(result, genomes[first], genomes[second], @setup.chromosome_lengths)

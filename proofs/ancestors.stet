@@ -3,27 +3,26 @@ part of ancestors
 
 import /src/genome { names_founder, no_new_founder }
 import /src/mixing { MixingRate, is_settlement }
-import /src/pedigree { is_adult }
 import /src/relatives { has_couple, has_native_couple }
 
 // **Origins.** Each of a person's segments names a founder, and one whom they descend from.
 proof fn origins_are_ancestors(population: Population, id: Size) {
   require id < population.people.size
   claim every founder: Size {
-    if names_founder(population.genomes.items()[id], founder) {
-      is_founding_ancestor(population.people.items(), id, founder)
+    if names_founder(population.all_genomes()[id], founder) {
+      is_founding_ancestor(population.pedigree(), id, founder)
     }
   }
 
-  decreases population.people.items()[id].generation
+  decreases population.pedigree()[id].generation
 
-  if population.people.items()[id].parents is some(parents) {
+  if population.pedigree()[id].parents is some(parents) {
     origins_are_ancestors(population, parents.mother)
     origins_are_ancestors(population, parents.father)
-    genomes = population.genomes.items()
+    genomes = population.all_genomes()
     prove every founder: Size {
       if names_founder(genomes[id], founder) {
-        is_founding_ancestor(population.people.items(), id, founder)
+        is_founding_ancestor(population.pedigree(), id, founder)
       }
     } by {
       no_new_founder(
@@ -43,7 +42,7 @@ proof fn couples_without_mixing(
   settled: [List<Size>],
   mixing: [MixingRate],
 ) {
-  spec people = population.people.items()
+  spec people = population.pedigree()
   spec limit = population.setup.cousin_limit
 
   require is_settlement(settled, people, population.first_adult, mixing, [])
@@ -58,7 +57,7 @@ proof fn couples_without_mixing(
   prove if mixing.is_empty() {
     every group, adults in settled {
       every id, person in people {
-        adults.has(id) == (is_adult(people, population.first_adult, id) and person.group == group)
+        adults.has(id) == (population.is_adult(id) and person.group == group)
       }
     }
   }

@@ -8,7 +8,7 @@ import ./genome { ChromosomePair, conceive, is_complete }
 import ./mixing { BadMixing, MixingRate, check_rates, settle }
 import ./orders { BadOrder, Order, check_orders }
 import ./pedigree { Parents, Person }
-import ./relatives { births_keep_limit, may_have_child }
+import ./relatives { births_keep_limit }
 import ./seeds { numbers_for }
 
 // A generation that's ready to join the population. A host loses the whole population if a memory
@@ -76,7 +76,7 @@ fn Population.conceive_all(
   claim never panics
   claim result.size == births.size
   claim every genome in result { is_complete(genome, @setup.chromosome_lengths) }
-  claim every i, child in births { is_child_of(result[i], child, @genomes.items(), @setup) }
+  claim every i, child in births { is_child_of(result[i], child, @all_genomes(), @setup) }
 
   var genomes = List<List<ChromosomePair>>()
   for child in births {
@@ -105,9 +105,9 @@ spec fn Population.may_admit(self, next: NextGeneration) -> Bool {
       child.generation == next.number
         and child.group < @setup.founders.size
         and child.parents is some(couple)
-        and may_have_child(@people.items(), @first_adult, couple, @setup.cousin_limit)
+        and @may_have_child(couple.mother, couple.father)
         and is_complete(next.genomes[i], @setup.chromosome_lengths)
-        and is_child_of(next.genomes[i], child, @genomes.items(), @setup)
+        and is_child_of(next.genomes[i], child, @all_genomes(), @setup)
     }
 }
 
@@ -116,12 +116,12 @@ fn Population.admit(edit self, take next: NextGeneration) {
   proved require @may_admit(next)
   claim never panics
   claim never allocates
-  claim @people.items() == old @people.items() + (old next).people
-    and @genomes.items() == old @genomes.items() + (old next).genomes
+  claim @pedigree() == (old self).pedigree() + (old next).people
+    and @all_genomes() == (old self).all_genomes() + (old next).genomes
   claim @generation == (old next).number
 
   NextGeneration { number, people, genomes, room_for_people, room_for_genomes, .. } = take next
-  proof births_keep_limit(@people.items(), people, @setup.cousin_limit)
+  proof births_keep_limit(@pedigree(), people, @setup.cousin_limit)
 
   (@generation, @first_adult) = (number, @people.size)
   @people.append(people, room_for_people)

@@ -4,8 +4,21 @@ part of ancestors
 import ./genome { ChromosomePair, is_inherited }
 import ./mixing { MixingRate, may_settle }
 import ./orders { is_chosen }
-import ./pedigree { Parents, Person, descends, is_generation }
+import ./pedigree { Parents, Person, descends, is_adult, is_generation }
+import ./relatives { may_have_child }
 import ./setup { Setup }
+
+// Everyone, at their id.
+spec fn Population.pedigree(self) -> [Person] { @people.items() }
+
+// Everyone's genome, at their id.
+spec fn Population.all_genomes(self) -> [List<ChromosomePair>] { @genomes.items() }
+
+spec fn Population.is_adult(self, id: Int) -> Bool { is_adult(@pedigree(), @first_adult, id) }
+
+spec fn Population.may_have_child(self, mother: Size, father: Size) -> Bool {
+  may_have_child(@pedigree(), @first_adult, Parents { mother, father }, @setup.cousin_limit)
+}
 
 // The first people are the founding groups, and they alone have no parents.
 spec fn starts_with_founders(people: [Person], sizes: [Size]) -> Bool {
