@@ -4,20 +4,14 @@
 // make and admit a generation, and hold the lemmas.
 part src/promises, src/next_generation, proofs/ancestors
 
-import ./src/births { CannotBreed, are_counted, lacks_couple, orders_are_filled }
-import ./src/drawing { are_chosen, has_nobody_to_draw }
+import ./src/births { CannotBreed, orders_are_filled }
 import ./src/genome { ChromosomePair, founder_genome, has_own_labels, is_complete, names_founder }
 import ./src/kinship { SharedAncestor, is_above, is_nearest_shared, nearest_shared, partners_of }
-import ./src/mixing { BadMixing, MixingRate, are_valid_rates, is_settlement, may_settle }
-import ./src/orders {
-  BadOrder, Order, are_ids_of, are_valid_orders, has_no_unordered_half_siblings, ids_by_order,
-  is_first_bad_order,
-}
+import ./src/mixing { BadMixing, MixingRate, are_valid_rates }
+import ./src/orders { BadOrder, Order, ids_by_order }
 import ./src/padded { Padded }
-import ./src/pedigree {
-  Person, descends, founders_of, has_separate_generations, is_generation, lineage,
-}
-import ./src/relatives { has_native_couple, keeps_limit }
+import ./src/pedigree { Person, descends, founders_of, has_separate_generations, lineage }
+import ./src/relatives { keeps_limit }
 import ./src/setup { BadSetup, Setup }
 import ./src/shares { Share, ancestry_shares, positions_from }
 import ./src/sharing {
@@ -106,63 +100,34 @@ export fn Population.breed(edit self, children: [Size], mixing: [MixingRate]) ->
   claim never panics except [out_of_generations]
   claim terminates
 
-  // **Repeatable.** A refusal changes nothing, and a success changes nobody who was born already.
-  spec before = (old self).pedigree()
-  claim if fails { identical(self, old self) }
-  claim before.is_prefix_of(@pedigree()) and (old self).all_genomes().is_prefix_of(@all_genomes())
+  // A refusal changes nothing, and a success changes nobody who was born already.
+  spec before = old self
+  claim if fails { identical(self, before) }
+  claim @keeps_everyone_of(before)
 
   // **Generations.** The children are the next one, and each group gets the number asked for.
-  spec first = before.size
-  claim if succeeds { @generation == old @generation + 1 }
-  claim if succeeds { is_generation(@pedigree()[first..], @generation, children) }
-
   claim if succeeds {
-    every group, count in children {
-      @pedigree()[first..].count(child => child.group == group) == count
-    }
+    @is_next_after(before, children) and result == @ids_since(before)
   }
 
-  claim if succeeds { result == range_list(first, @people.size) }
-  claim every child in @pedigree()[first..] {
-    child.parents is some(couple)
-      and couple.mother >= old @first_adult
-      and couple.father >= old @first_adult
-  }
+  // Each child's parents settled in the child's group, as the rates allow.
+  claim every id in before.people.size..@people.size { @has_random_parents(id, before, mixing, []) }
 
   // **Relatives.** Nobody has two partners, now or across the calls.
-  claim has_no_unordered_half_siblings(@pedigree()[first..], [])
-  claim if has_no_unordered_half_siblings(before, []) {
-    has_no_unordered_half_siblings(@pedigree(), [])
-  }
+  claim @keeps_families_apart(before, [])
 
-  // Nobody has a child in a group where the rates don't let them settle.
-  claim every child in @pedigree()[first..] {
-    child.parents is some(couple)
-      and couple.mother < first
-      and couple.father < first
-      and may_settle(mixing, @pedigree()[couple.mother].group, child.group)
-      and may_settle(mixing, @pedigree()[couple.father].group, child.group)
-  }
-
-  // **Refusals.** A valid request is only refused if a group that's to have children has no
-  // possible couple, once the adults have moved. The refusal counts those who settled there.
-  spec groups = (old @setup).founders.size
-  spec is_valid = children.size == groups and are_valid_rates(mixing, groups)
+  // **Refusals.** They come in this order, and there are no others.
+  spec groups = before.setup.founders.size
   claim if children.size != groups {
     fails :wrong_group_count(expected, given) and expected == groups and given == children.size
-  } else if not is_valid {
+  } else if not are_valid_rates(mixing, groups) {
     fails BadMixing
-  }
-
-  claim if is_valid {
-    last settle returned adults
-      and is_settlement(adults, before, old @first_adult, mixing, [])
-      and if any group in 0..groups {
-        lacks_couple(before, adults, children, [], @setup.cousin_limit, group)
-      } {
-        fails :no_couple(named, women, men)
-          and lacks_couple(before, adults, children, [], @setup.cousin_limit, named)
-          and are_counted(before, adults[named], women, men)
+  } else {
+    last settle returned settled
+      and before.may_settle_as(settled, mixing, [])
+      and if before.lacks_any_couple(settled, children, []) {
+        fails :no_couple(group, women, men)
+          and before.lacks_couple_in(group, women, men, settled, children, [])
       } else {
         succeeds
       }
@@ -170,11 +135,11 @@ export fn Population.breed(edit self, children: [Size], mixing: [MixingRate]) ->
 
   // With no mixing that doesn't depend on chance: one possible couple in each group is enough.
   claim if children.size == groups and mixing.is_empty() {
-    succeeds == every group, count in children {
-      count == 0 or has_native_couple(before, old @first_adult, group, @setup.cousin_limit)
-    }
+    succeeds == before.has_native_couples(children)
   }
 
+  // This can't just call `breed_with_orders`. That would count as a write, after which reaching a
+  // memory limit loses the population.
   next = @next_generation(children, mixing, []) catch BadOrder(_) { panic("there are no orders") }
   ids = @ids_of(next)
   @admit(next)
@@ -195,80 +160,63 @@ export fn Population.breed_with_orders(
   claim never panics except [out_of_generations]
   claim terminates
 
-  // **Repeatable.**
-  spec before = (old self).pedigree()
-  claim if fails { identical(self, old self) }
-  claim before.is_prefix_of(@pedigree()) and (old self).all_genomes().is_prefix_of(@all_genomes())
+  // These are `breed`'s promises, in its words and its order, with `orders` or their `chosen`
+  // couples where it has `[]`. All that's added is marked **Orders.**
+  spec before = old self
+  claim if fails { identical(self, before) }
+  claim @keeps_everyone_of(before)
 
   // **Generations.**
-  spec first = before.size
-  claim if succeeds { @generation == old @generation + 1 }
-  claim if succeeds { is_generation(@pedigree()[first..], @generation, children) }
-
-  claim if succeeds { result.all == range_list(first, @people.size) }
-
-  // **Orders.** Each has the parents that it names, or one of them and one who could be drawn.
-  spec limit = (old @setup).cousin_limit
   claim if succeeds {
-    last choose_parents returned chosen
-      and chosen.size == orders.size
-      and are_chosen(chosen, orders, before, old @first_adult, limit)
+    @is_next_after(before, children) and result.all == @ids_since(before)
   }
 
-  // Each gets its number of children, from that couple and in its group.
+  // **Orders.** Each has the parents that it names, or one of them and one who could be drawn. It
+  // gets its number of children, from that couple and in its group.
   claim if succeeds {
     last choose_parents returned chosen
-      and result.by_order.size == orders.size
-      and chosen.size == orders.size
-      and every place, ids in result.by_order {
-        are_ids_of(ids, orders, place, children, first) and every id in ids {
-          first <= id < @people.size
-            and @pedigree()[id].parents == chosen[place]
-            and @pedigree()[id].group == orders[place].group
-        }
-      }
+      and before.may_choose(chosen, orders)
+      and @has_filled(orders, chosen, result.by_order, before, children)
   }
 
-  // Any other child's parents are in no order's couple, and settled where the rates allow.
+  // Any other child's parents are in no order's couple, and settled as the rates allow.
   claim if succeeds {
-    last choose_parents returned chosen and every id in first..@people.size {
+    last choose_parents returned chosen and every id in before.people.size..@people.size {
       (any ids in result.by_order { ids.has(id) })
-        or (@pedigree()[id].parents is some(couple)
-          and may_pair_at_random(before, couple.mother, @pedigree()[id].group, mixing, chosen)
-          and may_pair_at_random(before, couple.father, @pedigree()[id].group, mixing, chosen))
+        or @has_random_parents(id, before, mixing, chosen)
     }
   }
 
-  // **Relatives.** Generations don't overlap, so these are all the children that their parents
-  // have.
-  claim has_no_unordered_half_siblings(@pedigree()[first..], orders)
+  // **Relatives.** Only those whom an order names have two partners.
+  claim @keeps_families_apart(before, orders)
 
-  // **Refusals.** They come in this order.
-  spec groups = (old @setup).founders.size
+  // **Refusals.**
+  spec groups = before.setup.founders.size
   claim if children.size != groups {
     fails :wrong_group_count(expected, given) and expected == groups and given == children.size
   } else if not are_valid_rates(mixing, groups) {
     fails BadMixing
-  } else if not are_valid_orders(orders, before, old @first_adult, children, limit) {
-    fails BadOrder(refusal)
-      and is_first_bad_order(refusal, orders, before, old @first_adult, children, limit)
+  } else if not before.are_valid_orders(orders, children) {
+    // **Orders.** The first bad one is refused, and then the first with nobody to draw.
+    fails BadOrder(refusal) and before.is_first_bad_order(refusal, orders, children)
   } else if fails BadOrder(refusal) {
-    has_nobody_to_draw(refusal, orders, before, old @first_adult, limit)
+    before.has_nobody_to_draw(refusal, orders)
   } else {
     last choose_parents returned chosen
-      and chosen.size == orders.size
-      and are_chosen(chosen, orders, before, old @first_adult, limit)
-      and last settle returned adults
-      and is_settlement(adults, before, old @first_adult, mixing, chosen)
-      and if any group in 0..groups {
-        lacks_couple(before, adults, children, orders, limit, group)
-      } {
-        fails :no_couple(named, women, men)
-          and lacks_couple(before, adults, children, orders, limit, named)
-          and are_counted(before, adults[named], women, men)
+      and before.may_choose(chosen, orders)
+      and last settle returned settled
+      and before.may_settle_as(settled, mixing, chosen)
+      and if before.lacks_any_couple(settled, children, orders) {
+        fails :no_couple(group, women, men)
+          and before.lacks_couple_in(group, women, men, settled, children, orders)
       } else {
         succeeds
       }
+  }
+
+  // With no mixing and no orders, that doesn't depend on chance.
+  claim if children.size == groups and mixing.is_empty() and orders.is_empty() {
+    succeeds == before.has_native_couples(children)
   }
 
   next = @next_generation(children, mixing, orders)
