@@ -1,21 +1,15 @@
 //! Families to order, from Rust and on human-sized genomes.
+mod common;
+
+use common::{children_of_one_man, order};
 use harness::{human_lengths, Result};
 use std::time::{Duration, Instant};
-use stet_ancestors::stet::{Error, ErrorKind, Limits};
+use stet_ancestors::stet::Error;
 use stet_ancestors::PopulationBreedWithOrdersFailure as Refusal;
 use stet_ancestors::{
-    BadOrder, CannotBreed, MixingRate, NotNewest, Order, OrderProblem, Parent, Population,
+    BadOrder, CannotBreed, MixingRate, NotNewest, OrderProblem, Parent, Population,
     PopulationBreedFailure, PopulationPossiblePartnersFailure, Setup,
 };
-
-fn order(mother: usize, father: Parent, children: usize) -> Order {
-    Order { mother: Parent::Named(mother), father, group: 0, children }
-}
-
-/// Each of the first women has this many children with man 1.
-fn children_of_one_man(women: usize, children: usize) -> Vec<Order> {
-    Vec::from_iter((0..women).map(|i| order(2 * i, Parent::Named(1), children)))
-}
 
 #[test]
 fn the_quick_start_gives_the_same_with_empty_lists_of_orders() -> Result<()> {
@@ -125,50 +119,5 @@ fn half_siblings_share_a_quarter_of_their_genome_on_average() -> Result<()> {
     // One pair varies by about 0.03, so this is four standard deviations of the mean.
     let mean = length as f64 / 1000.0 / (2 * human_lengths().iter().sum::<usize>()) as f64;
     assert!((mean - 0.25).abs() < 0.004, "{mean}");
-    Ok(())
-}
-
-#[test]
-fn a_memory_limit_leaves_none_of_an_ordered_generation_or_all_of_it() -> Result<()> {
-    const CHILDREN: usize = 2000;
-    let (mut bred, mut refused, mut lost) = (0, 0, 0);
-
-    // Many small orders make the largest answer, but reach the limit before it can be lost.
-    let cases = [2, 200, 20_000].map(|founders| [(founders, 1), (founders, CHILDREN)]);
-    let named = cases.concat().into_iter().map(|case| (case, Parent::Named(1)));
-    let open = [(2, CHILDREN), (4000, 1)].map(|case| (case, Parent::DrawnFrom(0)));
-    for ((founders, children), father) in named.chain(open) {
-        let orders = vec![order(0, father, children); CHILDREN / children];
-        let setup = Setup::with_defaults(vec![founders], vec![1], 1, 7);
-        let mut direct = Population::new(&setup)?;
-        let before = direct.people()?;
-        let born = direct.breed_with_orders(&[CHILDREN], &[], &orders)?;
-        let after = direct.people()?;
-
-        // Past the powers of two, the limit rises in small steps, so it's reached at each stage.
-        for bytes in (6..15).map(|power| 1 << power).chain((1..64).map(|step| step << 15)) {
-            let mut limited = Population::new(&setup)?;
-            let limits = Limits::new().memory(bytes as _);
-            let answer = limits.run(|| limited.breed_with_orders(&[CHILDREN], &[], &orders));
-            let people = limited.people()?;
-            match answer {
-                Ok(given) => {
-                    assert!(given == born && people == after);
-                    bred += 1;
-                }
-                Err(Error::Call(call)) if call.kind == ErrorKind::TooLarge => {
-                    assert!(people == before);
-                    refused += 1;
-                }
-                Err(Error::Call(call)) if call.kind == ErrorKind::AnswerLost => {
-                    assert!(bytes < 16 * CHILDREN + 32 * orders.len() && people == after);
-                    lost += 1;
-                }
-                Err(error) => panic!("{error}"),
-            }
-        }
-    }
-
-    assert!(bred > 0 && refused > 0 && lost > 0, "{bred} bred, {refused} refused, {lost} lost");
     Ok(())
 }
