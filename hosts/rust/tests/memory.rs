@@ -122,24 +122,39 @@ impl<Past: Fn() -> Result<Population>> Trial<Past> {
     }
 }
 
-#[test]
-fn sixty_thousand_people_outlast_a_sixth_generation_that_is_too_large() -> Result<()> {
-    let past = || {
-        let mut population =
-            Population::new(&Setup::with_defaults(vec![10_000], vec![1000], 5, 1))?;
-        for _ in 0..5 {
-            population.breed(&[10_000], &[])?;
-        }
-        Ok(population)
-    };
+fn sixty_thousand_people() -> Result<Population> {
+    let mut population = Population::new(&Setup::with_defaults(vec![10_000], vec![1000], 5, 1))?;
+    for _ in 0..5 {
+        population.breed(&[10_000], &[])?;
+    }
+    Ok(population)
+}
 
-    let (mother, father) = (Parent::Named(50_000), Parent::DrawnFrom(0));
-    for orders in [vec![], vec![Order { mother, father, group: 0, children: 1 }]] {
-        let trial = Trial::new(past, Request { children: 10_000, orders })?;
+/// Returns how a sixth generation ends under some low limits, with no orders and with an open one.
+fn sixth_generations(children: usize) -> Result<Vec<Outcome<()>>> {
+    let mut seen = Vec::new();
+    for orders in [vec![], vec![order(50_000, Parent::DrawnFrom(0), 1)]] {
+        let trial = Trial::new(sixty_thousand_people, Request { children, orders })?;
         for bytes in [500_000, 1_000_000, 2_000_000, 4_000_000] {
-            trial.under(bytes)?;
+            seen.push(trial.under(bytes)?);
         }
     }
+    Ok(seen)
+}
+
+#[test]
+fn sixty_thousand_people_outlast_a_sixth_generation_that_is_too_large() -> Result<()> {
+    let seen = sixth_generations(50_000)?;
+    assert!(seen.iter().all(|ending| *ending == TooLarge), "{seen:?}");
+    Ok(())
+}
+
+/// This request once lost the population. It takes more than its limits, but a call may pass those
+/// by about twice what the population holds.
+#[test]
+fn sixty_thousand_people_outlast_a_sixth_generation_that_is_let_past_its_limit() -> Result<()> {
+    let seen = sixth_generations(10_000)?;
+    assert!(seen.iter().all(|ending| *ending == Bred(())), "{seen:?}");
     Ok(())
 }
 
