@@ -1,4 +1,7 @@
 //! The built library on human-sized genomes, against the rules and against textbook genetics.
+mod common;
+
+use common::children_of_one_man;
 use harness::{breed_neighbors, human_lengths, Result};
 use std::collections::BTreeSet;
 use stet_ancestors::stet::Error;
@@ -97,6 +100,25 @@ fn siblings_share_half_of_their_genome_on_average() -> Result<()> {
     let refusal = PopulationBreedFailure::CannotBreed(no_couple);
     assert!(matches!(population.breed(&[1], &[]), Err(Error::Failed(why)) if why == refusal));
     assert_eq!(population.people()?.len(), 2002);
+    Ok(())
+}
+
+#[test]
+fn half_siblings_share_a_quarter_of_their_genome_on_average() -> Result<()> {
+    let setup = Setup::with_defaults(vec![4000], human_lengths(), 1, 1);
+    let mut population = Population::new(&setup)?;
+    let born = population.breed_with_orders(&[2000], &[], &children_of_one_man(2000, 1))?;
+
+    let mut length = 0;
+    for pair in born.all.chunks(2) {
+        let shared = population.shared_segments(pair[0], pair[1])?;
+        assert!(shared.iter().all(|item| item.segment.origin.founder == 1));
+        length += shared.iter().map(|item| item.segment.end - item.segment.start).sum::<usize>();
+    }
+
+    // One pair varies by about 0.03, so this is four standard deviations of the mean.
+    let mean = length as f64 / 1000.0 / (2 * human_lengths().iter().sum::<usize>()) as f64;
+    assert!((mean - 0.25).abs() < 0.004, "{mean}");
     Ok(())
 }
 

@@ -1,7 +1,7 @@
-//! Different seeds give unrelated runs, however a harness spaces them.
+//! A seed gives its recorded run, and different seeds give unrelated ones, however they're spaced.
 use harness::{human_lengths, Result};
 use std::collections::{HashMap, HashSet};
-use stet_ancestors::{Population, Setup};
+use stet_ancestors::{MixingRate, Population, Setup};
 
 /// A chromosome and a position on it.
 type Crossover = (usize, usize);
@@ -61,5 +61,22 @@ fn replicates_breed_different_generations_however_their_seeds_are_spaced() -> Re
     for step in [1, 1 << 32, GOLDEN, GOLDEN.wrapping_mul(4)] {
         assert_unrelated(&Vec::from_iter((0..20).map(|i| step.wrapping_mul(i).wrapping_add(42))))?;
     }
+    Ok(())
+}
+
+#[test]
+fn the_quick_start_gives_the_same_with_empty_lists_of_orders() -> Result<()> {
+    let setup = Setup::with_defaults(vec![40, 40], vec![250_000_000, 120_000_000], 2, 3);
+    let mut population = Population::new(&setup)?;
+    let mixing = [MixingRate { from: 0, to: 1, per_million: 200_000 }];
+    let mut children = Vec::new();
+    for _ in 0..4 {
+        children = population.breed_with_orders(&[40, 40], &mixing, &[])?.all;
+    }
+
+    let (ann, bo) = (children[78], children[79]);
+    assert_eq!(format!("{:.3}", population.ancestry(ann)?[0].fraction), "0.492");
+    assert_eq!(population.family_tree(ann, 4)?.len(), 31);
+    assert_eq!(population.shared_segments(ann, bo)?.len(), 11);
     Ok(())
 }

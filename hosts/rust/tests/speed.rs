@@ -1,8 +1,69 @@
-//! Pairing keeps pace after a large family of half siblings, whoever their shared parent is.
-use harness::Result;
+//! How long the built library takes with many orders, and to pair a large family of half siblings.
+mod common;
+
+use common::{children_of_one_man, order};
+use harness::{human_lengths, Result};
 use std::time::{Duration, Instant};
 use stet_ancestors::stet::Error;
-use stet_ancestors::{CannotBreed, Order, Parent, Population, PopulationBreedFailure, Setup, Sex};
+use stet_ancestors::{
+    CannotBreed, Newborns, Order, Parent, Population, PopulationBreedFailure, Setup, Sex,
+};
+
+const SECOND: Duration = Duration::from_secs(1);
+
+/// Added to a limit that was measured, for a machine that's busy with other tests.
+const MARGIN: Duration = Duration::from_millis(500);
+
+fn timed<T>(call: impl FnOnce() -> T) -> (T, Duration) {
+    let start = Instant::now();
+    (call(), start.elapsed())
+}
+
+#[track_caller]
+fn within<T>(limit: Duration, call: impl FnOnce() -> T) -> T {
+    let (answer, time) = timed(call);
+    assert!(time < limit, "it took {time:?}, and was allowed {limit:?}");
+    answer
+}
+
+/// Returns 10,000 human founders and the children of these orders. Breeding those has to take about
+/// as long as breeding as many with no orders.
+fn order_in_good_time(orders: &[Order]) -> Result<(Population, Newborns)> {
+    let setup = Setup::with_defaults(vec![10_000], human_lengths(), 1, 1);
+    let (mut plain, mut ordered) = (Population::new(&setup)?, Population::new(&setup)?);
+    let (answer, plain_time) = timed(|| plain.breed(&[10_000], &[]));
+    answer?;
+
+    let born =
+        within(3 * plain_time + MARGIN, || ordered.breed_with_orders(&[10_000], &[], orders))?;
+    Ok((ordered, born))
+}
+
+#[test]
+fn ten_thousand_children_of_one_man_take_no_longer_than_any_others() -> Result<()> {
+    let (mut population, born) = order_in_good_time(&children_of_one_man(5000, 2))?;
+    assert_eq!(born.by_order.concat(), born.all);
+    assert!(population.possible_partners(10_000)?.is_empty());
+
+    let answer = within(SECOND, || population.breed(&[10_000], &[]));
+    let no_couple = CannotBreed::NoCouple { group: 0, women: 5000, men: 5000 };
+    let refusal = PopulationBreedFailure::CannotBreed(no_couple);
+    assert!(matches!(answer, Err(Error::Failed(why)) if why == refusal));
+    Ok(())
+}
+
+#[test]
+fn five_thousand_open_orders_take_no_longer_than_none() -> Result<()> {
+    let orders = Vec::from_iter((0..5000).map(|i| order(2 * i, Parent::DrawnFrom(0), 2)));
+    let (population, _) = order_in_good_time(&orders)?;
+
+    let mut children = vec![0; 10_000];
+    for child in &population.people()?[10_000..] {
+        children[child.parents.unwrap().father] += 1;
+    }
+    assert_eq!(children, [0, 2].repeat(5000));
+    Ok(())
+}
 
 fn founded(founders: &[usize], cousin_limit: usize) -> Result<Population> {
     Ok(Population::new(&Setup::with_defaults(founders.to_vec(), vec![1000], cousin_limit, 1))?)
@@ -14,23 +75,13 @@ fn children_of(father: usize, count: usize) -> Vec<Order> {
     vec![Order { mother, father, group: 0, children: 1 }; count]
 }
 
-fn within<T>(limit: Duration, call: impl FnOnce() -> T) -> T {
-    let start = Instant::now();
-    let answer = call();
-    assert!(start.elapsed() < limit, "it took {:?}", start.elapsed());
-    answer
-}
-
-const SECOND: Duration = Duration::from_secs(1);
-
 #[test]
 fn a_father_from_the_second_group_does_not_hold_up_one_more_child() -> Result<()> {
     let mut population = founded(&[200_000, 4], 1)?;
     population.breed_with_orders(&[100_000, 4], &[], &children_of(200_001, 100_000))?;
 
-    let (mother, father) = (Parent::Named(200_004), Parent::DrawnFrom(1));
-    let order = Order { mother, father, group: 0, children: 1 };
-    within(SECOND, || population.breed_with_orders(&[1, 0], &[], &[order]))?;
+    let orders = [order(200_004, Parent::DrawnFrom(1), 1)];
+    within(SECOND, || population.breed_with_orders(&[1, 0], &[], &orders))?;
     Ok(())
 }
 
@@ -110,14 +161,11 @@ fn pairing_a_clan_takes_no_longer_than_breeding_it_did() -> Result<()> {
         for children in [&[20_000][..], &[15_000, 5000], &[1000, 18_000, 1000]] {
             for (per_partner, earlier, later) in [(1, 0, 0), (4, 0, 0), (1, 1, 0), (2, 0, 1)] {
                 let clan = Clan { home, sex, children, per_partner, earlier, later };
-                let start = Instant::now();
-                let mut population = clan.breed()?;
+                println!("{clan:?}"); // It's only shown if the test fails.
 
-                // The margin is for a machine that's busy with other tests.
-                let limit = start.elapsed() + Duration::from_millis(500);
-                let start = Instant::now();
-                let answer = population.breed(&[1, 0, 0], &[]);
-                assert!(start.elapsed() < limit, "{clan:?} took {:?}", start.elapsed());
+                let (population, breeding_time) = timed(|| clan.breed());
+                let mut population = population?;
+                let answer = within(breeding_time + MARGIN, || population.breed(&[1, 0, 0], &[]));
                 assert!(children.len() > 1 || answer.is_err());
                 assert!(children.len() == 1 || earlier > 0 || answer.is_ok());
             }
