@@ -1,13 +1,16 @@
 # Invented Ancestors, Known Answers
-A library for Rust programs that breeds a fictional population, generation by generation, and remembers which founder every position of every chromosome came from. Use it to check an ancestry or relatedness estimator against the truth.
+This is a library for Rust programs. It breeds a fictional population, generation by generation, and remembers which founder every position of every chromosome came from. So it knows each person's true ancestry, and just what any two people inherited in common. Use it to check an ancestry or relatedness estimator against the truth.
 
-## Build and run
-Build the crate, and then run the sample harness, which prints a toy estimator's answers beside the true shares:
+The library is written in Stet, whose compiler proves its rules of inheritance, pairing and ancestry. The chances of each outcome, and what a seed gives, are only tested. [What's proved](#whats-proved) and [What's only tested](#whats-only-tested) have the details.
+
+## Breeding a population
+You need `stet` and `cargo`, and all of the commands here run in this folder. First build the library as a Rust crate:
 
     stet release --lib rust ancestors.stet -o dist/rust
-    cargo run --manifest-path hosts/rust/Cargo.toml
 
-In your own Cargo.toml, add `stet_ancestors = { path = "dist/rust" }`, with the path to that folder. This is hosts/rust/examples/quick_start.rs:
+The first example founds two groups, breeds four generations, and asks about two of the youngest people. This command runs it:
+
+    cargo run --manifest-path hosts/rust/Cargo.toml --example quick_start
 
 ```rust
 use stet_ancestors::{MixingRate, Population, Setup};
@@ -35,11 +38,51 @@ fn main() -> Result<(), Box<dyn std::error::Error>> {
     Ok(())
 }
 ```
+
+It prints:
+
 ```text
 0.492 from group 0
 31 people in her tree
 11 segments shared
 ```
+
+To use the crate in your own program, add `stet_ancestors = { path = "dist/rust" }` to its Cargo.toml, with the path to that folder. The sample harness in hosts/rust shows the whole job. It prints a toy estimator's answers beside the true shares:
+
+    cargo run --manifest-path hosts/rust/Cargo.toml
+
+## The calls
+People, groups and chromosomes are all numbered from 0.
+
+| Call | What it does |
+|-|-|
+| `Population::new(&setup)` | It creates the founders. |
+| `breed(&children, &mixing)` | It breeds one generation, with that many children in each group, and returns their ids. Sizes and rates may differ each time, as for a bottleneck or a single wave of migration. |
+| `breed_with_orders(&children, &mixing, &orders)` | It does the same, with [families that you order](#ordering-a-family). It returns `all` the new ids, and each order's in `by_order`. With no orders, a seed gives just what `breed` gives. |
+| `ancestry(id)` | It returns the person's share from each founding group, as an exact count of positions and as a fraction. |
+| `shared_segments(a, b)` | It returns the segments where a copy of one person's and a copy of the other's have the same origin. |
+| `genome(id)` | It returns the segments of both copies of each chromosome. A segment runs from `start` up to but not including `end`, and its origin is one of a founder's two copies. |
+| `people()` | It returns the whole pedigree, with everyone's generation, group, sex and parents. |
+| `family_tree(id, generations)` | It returns one person and their ancestors. For the whole tree, pass the person's own `generation`. |
+| `possible_partners(id)` | It returns everyone, in any group, with whom an adult of the newest generation could be ordered a child, in order of id. |
+| `nearest_shared_ancestors(a, b, generations)` | It returns everyone who is in both family trees of that depth and has no child who is in both, in order of id, with how many generations they are above each of the two. A person counts as their own ancestor. |
+
+A shared stretch comes as several segments that touch if its origin changes partway, or if it goes on in a person's other copy. Relatives who share both copies get a position more than once. So before you compare lengths with a detector that can't tell copies apart, sort each chromosome's segments by `start`, and join those that touch or overlap.
+
+## How a generation is bred
+The adults are the people of the newest generation. Each call to breed takes them through three steps.
+1. Adults move between groups. A mixing rate is an adult's chance of moving, in parts per million.
+2. Each group's women and men pair at random. With a `cousin_limit` of n, partners have no ancestor in common within n generations. So 0 allows siblings and half siblings, 1 bars those and allows first cousins, and 2 bars those too and allows second cousins.
+3. Each child goes to a random couple of its group, and gets a shuffled copy of each chromosome from each parent.
+
+If a group needs a random couple and has none, the call fails with `NoCouple { group, women, men }` and changes nothing. That gives how many women and men were left to pair at random there, after any orders, draws and moves. If both are above zero, they're too closely related. Otherwise a lower limit won't help. A refusal uses up no random numbers, so the same request is refused again. Change the numbers of children, the rates, the orders or the seed.
+
+Three things may surprise you:
+- **The limit counts only the nearest link.** A limit of 1 allows double first cousins, who share as much as half siblings do. With four founders, couples are that close from their grandchildren on.
+- **A rate is a chance of leaving,** and not the share of newcomers in the group that they join. A rate of 20% from 1,000 people into 100 gives the children there 67% of their ancestry from the newcomers, and from 100 into 1,000 it gives 2%.
+- **Unlucky moves can leave a small group with no couple.** Two groups of 4 with a rate of 20% are refused for 8% of seeds.
+
+[NOTES.md](NOTES.md) has the finer rules.
 
 ### Lengths and crossovers
 `crossover_spacing` is the mean distance between crossovers on a copy that a parent passes on, in the same units as `chromosome_lengths`. So it's the length of 100 centimorgans. `Setup::with_defaults` sets it to 100,000,000, **which takes lengths to be base pairs,** at 1 centimorgan per megabase. For other units, set it yourself:
@@ -56,7 +99,9 @@ Each of those gives about 2.5 crossovers in each copy. The library can't know yo
 Different seeds give unrelated runs, however you space them. Seeds below 2^32 give what they always have. **Seeds of 2^32 and above changed in January 2027,** so a run that was recorded under one before then won't come out the same.
 
 ## Ordering a family
-Half siblings never occur by chance, since a random couple's partners have no others. This is hosts/rust/examples/half_siblings.rs, which orders two:
+Half siblings never occur by chance, since a random couple's partners have no others. To get them, or any other family, give `breed_with_orders` a list of orders. This example orders two half siblings:
+
+    cargo run --manifest-path hosts/rust/Cargo.toml --example half_siblings
 
 ```rust
 use stet_ancestors::{Order, Parent, Population, Setup};
@@ -87,14 +132,21 @@ fn main() -> Result<(), Box<dyn std::error::Error>> {
     Ok(())
 }
 ```
+
+It prints:
+
 ```text
 160 and 161 share 81, at 1 and 1 generations
 ```
 
-An order names a woman and a man of the newest generation, from any groups and whatever the rates. The limit on relatives applies to them too. An adult may be in several orders, and one who is in any neither moves nor pairs at random. A group's number includes its ordered children, who get its first ids in the list's order, and the rest go to its random couples. The first order that can't be filled is refused as a `BadOrder`, with its place in the list and a reason, and nothing changes.
+An order names a woman and a man of the newest generation, from any groups and whatever the rates. It also gives the group where their children are born, and how many they have. The limit on relatives applies to them too. An adult may be in several orders, with the same partner or others, and one who is in any neither moves nor pairs at random.
+
+A group's number includes its ordered children, who get its first ids in the list's order, and the rest go to its random couples. The first order that can't be filled is refused as a `BadOrder`, with its place in the list, counted from 0, and a reason. Nothing changes then.
 
 ### Leaving a parent open
-An order may name just one parent, and give a group to draw the other from. This is hosts/rust/examples/open_order.rs:
+An order may name just one parent, and give a group to draw the other from. This example draws two fathers from another group:
+
+    cargo run --manifest-path hosts/rust/Cargo.toml --example open_order
 
 ```rust
 use stet_ancestors::{Order, Parent, Population, Setup};
@@ -117,6 +169,9 @@ fn main() -> Result<(), Box<dyn std::error::Error>> {
     Ok(())
 }
 ```
+
+It prints:
+
 ```text
 80 is a child of 65, with 0.5 from group 1
 81 is a child of 79, with 0.5 from group 1
@@ -124,30 +179,9 @@ fn main() -> Result<(), Box<dyn std::error::Error>> {
 
 The library draws an adult of the newest generation and the right sex who was born in that group, whatever the rates, and all of the order's children have that parent. It never draws someone whom any order in the list names, whom an earlier order drew, or who is closer to the named parent than the limit. Each of the rest is as likely. Like a named parent, a drawn one neither moves nor pairs at random.
 
-An order that leaves both parents open is refused as `BothOpen`. Once the whole list has passed its checks, the first order for which nobody can be drawn is refused as `NobodyToDraw`. Draws go in the list's order and don't look ahead, so put an order with few possible partners first.
+An order that leaves both parents open is refused as `BothOpen`. Once the whole list has passed its checks, the first order for which nobody can be drawn is refused as `NobodyToDraw`. Draws go in the list's order and don't look ahead, so one may take the only adult whom a later order could have had, or whom a group needed for a random couple. Put an order with few possible partners first.
 
-## The calls
-| Call | What it does |
-|-|-|
-| `Population::new(&setup)` | Creates the founders. People, groups and chromosomes are all numbered from 0. |
-| `breed(&children, &mixing)` | Breeds one generation, with that many children in each group, and returns their ids. Sizes and rates may differ each time, as for a bottleneck or a single wave of migration. |
-| `breed_with_orders(&children, &mixing, &orders)` | The same, with families to order. It returns `all` the new ids, and each order's in `by_order`. With no orders, a seed gives just what `breed` gives. |
-| `possible_partners(id)` | Everyone, in any group, with whom an adult of the newest generation could be ordered a child, in order of id. |
-| `nearest_shared_ancestors(a, b, generations)` | Everyone who is in both family trees of that depth and has no child who is in both, in order of id, with how many generations they are above each of the two. A person counts as their own ancestor. |
-| `people()` | The whole pedigree: everyone's generation, group, sex and parents. |
-| `family_tree(id, generations)` | One person and their ancestors. For the whole tree, pass the person's own `generation`. |
-| `genome(id)` | The segments of both copies of each chromosome. A segment runs from `start` up to but not including `end`, and its origin is one of a founder's two copies. |
-| `ancestry(id)` | The share from each founding group, as an exact count of positions and as a fraction. |
-| `shared_segments(a, b)` | Where a copy of one person's and a copy of the other's have the same origin. A shared stretch comes as several segments that touch if its origin changes partway, or if it goes on in a person's other copy. Relatives who share both copies get a position more than once. So before you compare lengths with a detector that can't tell copies apart, sort each chromosome's segments by `start`, and join those that touch or overlap. |
-
-In each generation, adults first move between groups. A mixing rate is an adult's chance of moving, in parts per million. Then each group's women and men pair at random, and each child goes to a random couple. With a `cousin_limit` of n, partners have no ancestor in common within n generations: 0 allows siblings and half siblings, 1 first cousins, and 2 second cousins. If a group is to have children who weren't ordered and has no such couple, the call fails with `NoCouple { group, women, men }` and changes nothing. That gives how many women and men were left to pair at random there, after orders, draws and moves. If both are above zero, they're too closely related. Otherwise a lower limit won't help. [NOTES.md](NOTES.md) has the finer rules.
-
-Three things may surprise you:
-- **The limit counts only the nearest link.** A limit of 1 allows double first cousins, who share as much as half siblings do. With four founders, couples are that close from their grandchildren on.
-- **A rate is a chance of leaving,** and not the share of newcomers in the group that they join. A rate of 20% from 1,000 people into 100 gives the children there 67% of their ancestry from the newcomers, and from 100 into 1,000 it gives 2%.
-- **Unlucky moves can leave a small group with no couple.** Two groups of 4 with a rate of 20% are refused for 8% of seeds. The same request is refused again, so change it or the seed.
-
-## Size
+## Time and memory
 Everyone's segments stay in memory, at 32 bytes each, and later generations have more of them. These were measured with the 22 human autosomes, on one core:
 
 | People in each generation | Generations | Time to breed | Memory |
@@ -156,16 +190,20 @@ Everyone's segments stay in memory, at 32 bytes each, and later generations have
 | 10,000 | 20 | 7 s | 5 GB |
 | 200 | 200 | 6 s | 6.6 GB |
 
-At 10,000 people, one person's shares or one pair's segments took under 0.1 ms. Pairing slows down when nearly everyone is too closely related, each through different ancestors, since each woman then tries each man: 10,000 people with no relatives allowed at all took 12 s to run out of couples. After 100,000 children of one man or of a few, whatever their ids, the next generation took 0.1 s. Searching a huge family for its few outsiders takes longer: 24 s after 2,000,000 children of two men, who had three quarters and a quarter of them.
+Orders add next to nothing to those times. Questions are quick too: among 10,000 adults, one person's shares or one pair's segments took under 0.1 ms, and one person's possible partners took 2 ms. Nearest shared ancestors take longer the deeper you ask, up to 0.8 s through 200 generations.
 
-Breeding 10,000 children of founders took 0.1 s, with 5,000 orders, open or not, or with none. Draws slow down as pairing does when nearly everyone is related: with a limit of 8, it took 1.4 s to fill 3,300 open orders among 10,000 adults and refuse the next. Among 10,000 adults, one's possible partners took 2 ms with a limit of 2. Two people's nearest shared ancestors took under 0.1 ms at a depth of 4, and 0.8 s through all of 200 generations.
+### When nearly everyone is related
+**With no relatives allowed, pairing takes memory as well as time.** It keeps a list of each adult's ancestors within the limit, and once nearly everyone is related through different ancestors, each woman tries each man. With 30,000 people in each generation, one chromosome of 1,000 positions and a limit of 100, the eleventh generation took 77 s to be refused, and the process peaked at 2 GB. Draws for open orders slow down in the same way.
 
+One large family is much quicker, since its members are all related through the same few ancestors. After 100,000 children of one man or of a few, the next generation took 0.1 s. Searching a huge family for its few outsiders takes longer, though. That took 24 s after 2,000,000 children of two men, who had three quarters and a quarter of them.
+
+### Setting a memory limit
 To get an error and keep the population when a generation won't fit in memory, call `breed` or `breed_with_orders` inside the crate's `stet::Limits::new().memory(bytes).run(…)`. The error's kind is then `TooLarge`, and nothing has changed, whether or not the population has been compacted.
 - The limit is on what the one call adds, and the call may go over it by about twice what the population already holds. A population of 0.6 GB grew to 1.8 GB under a limit of 1 MB. So no limit protects one that has filled a third of the memory.
 - Allow at least 8 bytes for each child, or with orders 16 for each child and 32 for each order. With less, the generation may be bred and its ids not fit. That error's kind is `AnswerLost`. Don't retry after it, or you'll breed a second generation. The children are the last of `people()`.
 
 ## What's proved
-These hold for every setup, seed and series of calls.
+Stet's compiler proves these for every setup, seed and series of calls.
 - **Coverage.** Everyone's segments cover each chromosome copy exactly, without gaps or overlaps.
 - **Inheritance.** Each position of a child's maternal copy has the origin that one of the mother's two copies has at that position, and likewise for the father.
 - **Relatives.** Every child's parents are a woman and a man with no ancestor in common within the limit, whether they were named, drawn or paired at random. Only adults whom an order names have children with two partners.
@@ -174,19 +212,19 @@ These hold for every setup, seed and series of calls.
 - **Founders** come first, group by group in the setup's numbers, and only they have no parents. Each of a founder's copies is one segment, labeled with their own id and that copy's side.
 - **Origins.** Every segment of a person's names a founder, who is that person or one of their ancestors.
 - **Generations.** `breed` and `breed_with_orders` add the number of children asked for to each group, as women and men in turn, and return their ids. Their parents are of the generation just before. Unless the child was ordered, the mixing rates gave both some chance of settling in that group. Nobody who was already born changes.
-- **Refusals to breed** change nothing. They come in this order, and there are no others:
-  1. The wrong number of groups.
-  2. Rates that name an unknown group, or add up to too much.
-  3. The first bad order, with its place and a reason that's true of it.
-  4. An open order for which nobody can be drawn. What's proved is that the orders before it could have drawn everyone who suits it, and not that they did.
-  5. A group that needs a random couple and has none, once the adults whom no order names or draws have moved. The refusal names such a group, with the numbers of women and men who settled there.
+- **Refusals to breed** change nothing. Apart from a memory limit, a request is refused for the first of these that applies, and for nothing else:
+  1. It has the wrong number of groups.
+  2. Its rates name an unknown group, or add up to too much.
+  3. It has a bad order. The refusal gives the first one's place, and a reason that's true of it.
+  4. Nobody can be drawn for an open order. What's proved is that the orders before it could have drawn everyone who suits it, and not that they did.
+  5. A group needs a random couple and has none, once the adults whom no order names or draws have moved. The refusal names such a group, with the numbers of women and men who settled there.
 - **Other refusals.** `new` refuses just a genome that has no chromosomes or is too long. The calls that ask about people refuse just an unknown id, and `possible_partners` also refuses someone of an earlier generation.
 - **True shares.** A share's count of positions is the total length of the person's segments from that group's founders, and the counts add up to the whole genome.
 - **True sharing.** Both people have each segment that's reported as shared. Wherever a copy of one's has the same origin as a copy of the other's, that position is reported exactly once for those two copies, so the lengths add up to the number of such matches. The segments come by chromosome, then by sides, and then by position.
 - **Family trees** hold the person and their ancestors within the given generations, each once and in order of id, and nobody else.
 - **Possible partners** are everyone of the newest generation and the other sex who has no ancestor in common with the person within the limit, each once and in order of id, and nobody else.
 - **Nearest shared ancestors** are everyone who is in both family trees and has no child who is, each once and in order of id, and nobody else. Each comes with how many generations they are above each of the two people.
-- **No panics or endless loops** in `new`, the calls that breed or the calls that take an id, apart from one deliberate panic in breeding. That one is written to come after 2^56 generations, but the number isn't proved.
+- **No panics or endless loops** occur in `new`, the calls that breed or the calls that take an id, apart from one deliberate panic in breeding. That one is written to come after 2^56 generations, but the number isn't proved.
 
 ### Where the proofs stop
 - They say what may come of chance, and not how likely it is. A library that never crossed over, or gave all of a group's children to one couple, would meet them. The tests below cover that.
@@ -197,14 +235,20 @@ These hold for every setup, seed and series of calls.
 A length or a spacing of 0, a single rate over a million, or any number but the seed that's over 2^56, is rejected before the call begins, as `InvalidArgument`. So `usize::MAX` can't stand for "no limit".
 
 ## What's only tested
-- That copies really are shuffled: crossovers come independently and at the setup's spacing, either copy is as likely to be passed on, siblings share half on average and half siblings a quarter, and each ordered child gets fresh draws.
-- That among unrelated adults each couple is as likely to form, and that birth order favors no man when some are ruled out. The limit on relatives makes some possible couples likelier than others.
-- That everyone who can be drawn for an open order is as likely, and that orders which name both parents use no random numbers to get them.
-- That each random couple is as likely to get a child, and that adults move at the mixing rates.
-- That a seed gives the same population each time, with the same drawn parents, and that different generations don't repeat each other's draws, under one seed or under different ones, and that seeds below 2^32 give what they always have. The compiler checks that `new` and the calls that breed use no clock and no outside randomness.
-- That `breed_with_orders` with no orders gives what `breed` does.
-- The words of `NoCouple`'s message, which blames relatives only when women and men are both left.
-- Which reason is given for an order that's bad in several ways.
-- That `TooLarge` leaves the population as it was, after any generations, refusals and compactions, and that `AnswerLost` leaves it with the whole new generation.
-- The shares' fractions, that no segment is split needlessly, and the details of refusals other than `CannotBreed` and `BadOrder`.
-- The Rust harness, and the passing of values to and from Rust. Its tests check coverage, inheritance and the limit again on 22,000 human-sized genomes.
+- Copies really are shuffled. Crossovers come independently and at the setup's spacing, either copy is as likely to be passed on, siblings share half on average and half siblings a quarter, and each ordered child gets fresh draws.
+- Among unrelated adults, each couple is as likely to form, and birth order favors no man when some are ruled out. The limit on relatives makes some possible couples likelier than others.
+- Everyone who can be drawn for an open order is as likely, and orders that name both parents use no random numbers to get them.
+- Each random couple is as likely to get a child, and adults move at the mixing rates.
+- A seed gives the same population each time, with the same drawn parents, and seeds below 2^32 give what they always have. Different generations don't repeat each other's draws, under one seed or under different ones. The compiler checks that `new` and the calls that breed use no clock and no outside randomness.
+- `breed_with_orders` with no orders gives what `breed` does.
+- `NoCouple` names the first group that has no couple, and its message blames relatives only when women and men are both left.
+- An order that's bad in several ways gets the reason that NOTES.md puts first. The details of refusals other than `CannotBreed` and `BadOrder` are right.
+- `TooLarge` leaves the population as it was, after any generations, refusals and compactions, and `AnswerLost` leaves it with the whole new generation.
+- The shares' fractions match their counts, and no segment is split needlessly.
+- Many orders, and pairing after a large family, don't make a call slow.
+- The Rust harness works, and values pass correctly to and from Rust. Its tests check coverage, inheritance and the limit again on 22,000 human-sized genomes.
+
+These two commands check the proofs and run all of the tests. [AGENTS.md](AGENTS.md) says where things are in the code.
+
+    stet prove --thorough
+    stet test --thorough --scripts
