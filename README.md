@@ -190,7 +190,7 @@ Everyone's segments stay in memory, at 32 bytes each, and later generations have
 | 10,000 | 20 | 7 s | 5 GB |
 | 200 | 200 | 6 s | 6.6 GB |
 
-Orders add next to nothing to those times. Questions are quick too: among 10,000 adults, one person's shares or one pair's segments took under 0.1 ms, and one person's possible partners took 2 ms. Nearest shared ancestors take longer the deeper you ask, up to 0.8 s through 200 generations.
+Breeding 10,000 children of founders took as long with 5,000 orders as with none. Questions are quick: among 10,000 adults, one person's shares or one pair's segments took under 0.1 ms, and one person's possible partners took 2 ms with a limit of 2. Nearest shared ancestors take longer the deeper you ask, up to 0.8 s through 200 generations.
 
 ### When nearly everyone is related
 **With no relatives allowed, pairing takes memory as well as time.** It keeps a list of each adult's ancestors within the limit, and once nearly everyone is related through different ancestors, each woman tries each man. With 30,000 people in each generation, one chromosome of 1,000 positions and a limit of 100, the eleventh generation took 77 s to be refused, and the process peaked at 2 GB. Draws for open orders slow down in the same way.
